@@ -1,0 +1,49 @@
+// The sounds that lines end on. Two words rhyme when the same sound is stored with both, however
+// they're spelled.
+
+// What an official parts with on running out of rhymes. A prize is what the visitor came for, and
+// any other gift just gets rid of them.
+pub table Gift | is_prize: Bool {
+  key          | true
+  goat         | false
+  ride         | true
+  oar          | true
+  eel          | false
+  bed          | true
+  swede        | false
+  now          | true
+  crow         | false
+  loose        | true
+  shoes        | false
+  snail        | false
+  prose        | true
+  cows         | false
+  dose         | false
+  mouse        | false
+}
+
+// Every sound has a gift whose name is its rhyme of last resort, so no line can go unanswered.
+pub table Sound | gift: Gift {
+  ee            | :key
+  oat           | :goat
+  ide           | :ride
+  ore           | :oar
+  eel           | :eel
+  ed            | :bed
+  eed           | :swede
+  ow            | :now
+  oh            | :crow
+  ooss          | :loose
+  ooz           | :shoes
+  ail           | :snail
+  ohz           | :prose
+  owz           | :cows
+  ohss          | :dose
+  owss          | :mouse
+}
+
+// A word, said one particular way. A word such as BOW has two endings, and speaking either of them
+// spends it.
+pub data Ending { word: Text, sound: Sound }
+
+pub fn Sound.last_resort(self) -> Ending { Ending { word: @gift.name, sound: self } }
