@@ -39,6 +39,10 @@ pub fn Board.safe_replies(self, position: Position, plea: Ending) -> List<Ending
   })
 }
 
+pub fn Board.barred_after(self, plea: Ending) -> Sound? {
+  if @bars_repeats { plea.sound } else { none }
+}
+
 pub fn Board.after(self, position: Position, plea: Ending, reply: Ending) -> Position {
   claim every word: Text {
     result.spent.has(word) == (position.spent.has(word) or word == plea.word or word == reply.word)
@@ -46,6 +50,6 @@ pub fn Board.after(self, position: Position, plea: Ending, reply: Ending) -> Pos
 
   Position {
     spent: (position.spent + [plea.word, reply.word]).sorted(),
-    barred: if @bars_repeats { plea.sound } else { none },
+    barred: @barred_after(plea),
   }
 }

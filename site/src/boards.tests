@@ -1,4 +1,4 @@
-// Small boards for the tests of the rules.
+// Small boards for the tests of the rules, and a slow, plain model to compare the search with.
 import ./board { Board }
 import ./sounds { Ending, Sound }
 
@@ -9,3 +9,46 @@ pub fn endings(words: Str, sound: Sound) -> List<Ending> {
 }
 
 pub fn spelled(list: [Ending]) -> Text { list.map(item => item.word).join(" ") }
+
+pub type Sounding = like_now | like_crow | either_way
+pub type Holder = visitor | official | both
+pub data Sketch { words: [(Sounding, Holder); 7], bars_repeats: Bool }
+
+// NOW is a prize, and CROW isn't.
+pub fn Sketch.board(self) -> Board {
+  var board = Board { pleas: [], evasions: [], bars_repeats: @bars_repeats }
+  for number, (sounding, holder) in @words {
+    var ways = List<Ending>()
+    if sounding != :like_crow { ways.push(ending("word{number}", :ow)) }
+    if sounding != :like_now { ways.push(ending("word{number}", :oh)) }
+    if holder != :official { board.pleas.extend(ways) }
+    if holder != :visitor { board.evasions.extend(ways) }
+  }
+
+  board
+}
+
+pub const forever = 99
+
+// Plays out every conversation to its end, and counts the breaths that best play takes to win.
+pub fn model_length(board: Board, said: [Ending]) -> Int {
+  var shortest = forever
+  for plea in board.pleas {
+    if said.any(earlier => earlier.word == plea.word) { continue }
+    if board.bars_repeats and said.last()?.sound == plea.sound { continue }
+    longest = model_lengths(board, said + [plea]).max()
+    rest = longest else (if plea.sound == :ow { 0 } else { forever })
+    shortest = min(shortest, rest + 1)
+  }
+
+  shortest
+}
+
+// How long each safe reply to the last line would hold out.
+pub fn model_lengths(board: Board, said: [Ending]) -> List<Int> {
+  board.evasions
+    .filter(
+      reply => reply.sound == said.last()?.sound and said.all(line => line.word != reply.word)
+    )
+    .map(reply => model_length(board, said + [reply]))
+}

@@ -1,0 +1,141 @@
+// Looks ahead through a conversation, to find who wins it and how soon.
+import ./board { Board, Position }
+import ./sounds { Ending, Sound }
+
+part proofs/foresight
+
+// The definition of a win: within this many breaths the visitor gets a prize, whichever safe
+// replies the official chooses.
+pub spec fn is_winnable(board: Board, spent: [Text], barred: Sound?, breath: Int) -> Bool {
+  decreases (max(breath, 0), 0)
+
+  breath > 0 and any plea in board.pleas {
+    not spent.has(plea.word) and barred != plea.sound and is_winning(board, spent, plea, breath - 1)
+  }
+}
+
+pub spec fn is_winning(board: Board, spent: [Text], plea: Ending, breath_after: Int) -> Bool {
+  decreases (max(breath_after, 0), 1)
+
+  barred = board.barred_after(plea)
+  (plea.sound.gift.is_prize or any reply in board.evasions { is_safe(spent, plea, reply) })
+    and every reply in board.evasions {
+      if is_safe(spent, plea, reply) {
+        is_winnable(board, spent + [plea.word, reply.word], barred, breath_after)
+      }
+    }
+}
+
+pub spec fn is_safe(spent: [Text], plea: Ending, reply: Ending) -> Bool {
+  reply.sound == plea.sound and reply.word != plea.word and not spent.has(reply.word)
+}
+
+data Question { position: Position, breath: Size }
+
+// A search of one board. Many orders of play reach the same position, so it remembers its answers.
+pub type Search { pub readonly board: Board, answers: Map<Question, Bool> }
+  claim every asked, answer in @answers {
+    answer == is_winnable(@board, asked.position.spent, asked.position.barred, asked.breath)
+  }
+
+pub fn Search.new(board: Board) -> Search {
+  claim result.board == board
+
+  Search { board, answers: Map() }
+}
+
+pub fn Search.can_win(edit self, position: Position, breath: Size) -> Bool {
+  claim @board == old @board
+  claim result == is_winnable(@board, position.spent, position.barred, breath)
+
+  if breath == 0 { return false }
+  question = Question { position, breath }
+  if @answers.get(question) is some(known) { return known }
+  answer = @winning_plea(position, breath - 1) is not none
+  @answers[question] = answer
+  answer
+}
+
+// Finds a plea that's sure to win, given this much breath after it.
+pub fn Search.winning_plea(edit self, position: Position, breath_after: Size) -> Ending? {
+  claim @board == old @board
+  claim (result is not none)
+    == is_winnable(@board, position.spent, position.barred, breath_after + 1)
+  claim if result is some(plea) {
+    @board.pleas.has(plea)
+      and not position.spent.has(plea.word)
+      and position.barred != plea.sound
+      and is_winning(@board, position.spent, plea, breath_after)
+  }
+
+  pleas = @board.open_pleas(position)
+  for at, plea in pleas {
+    invariant @board == old @board
+    invariant every tried in pleas[..at] {
+      not is_winning(@board, position.spent, tried, breath_after)
+    }
+
+    if @wins_with(position, plea, breath_after) { return plea }
+  }
+
+  none
+}
+
+fn Search.wins_with(edit self, position: Position, plea: Ending, breath_after: Size) -> Bool {
+  claim @board == old @board
+  claim result == is_winning(@board, position.spent, plea, breath_after)
+
+  replies = @board.safe_replies(position, plea)
+  if replies.is_empty() { return plea.sound.gift.is_prize }
+  for at, reply in replies {
+    invariant @board == old @board
+    invariant every tried in replies[..at] {
+      is_winnable(
+        @board,
+        position.spent + [plea.word, tried.word],
+        @board.barred_after(plea),
+        breath_after,
+      )
+    }
+
+    next = @board.after(position, plea, reply)
+    proof order_is_ignored(
+      @board,
+      next.spent,
+      position.spent + [plea.word, reply.word],
+      next.barred,
+      breath_after,
+    )
+    if not @can_win(next, breath_after) { return false }
+  }
+
+  true
+}
+
+// The fewest breaths that are sure to win, or one more than `most` if that many aren't enough.
+pub fn Search.breaths_needed(edit self, position: Position, most: Size) -> Int {
+  claim @board == old @board
+  claim 0 <= result <= most + 1
+  claim every breath in 0..=most {
+    is_winnable(@board, position.spent, position.barred, breath) == (breath >= result)
+  }
+
+  for breath in 0..=most {
+    invariant @board == old @board
+    invariant every fewer in 0..breath {
+      not is_winnable(@board, position.spent, position.barred, fewer)
+    }
+
+    if @can_win(position, breath) {
+      prove every more in breath..=most {
+        is_winnable(@board, position.spent, position.barred, more)
+      } by {
+        more_breath_never_hurts(@board, position.spent, position.barred, breath, more)
+      }
+
+      return breath
+    }
+  }
+
+  most + 1
+}
