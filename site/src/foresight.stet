@@ -26,6 +26,17 @@ pub spec fn is_winning(board: Board, spent: [Text], plea: Ending, breath_after: 
     }
 }
 
+// Whether the visitor is sure to win in this many more breaths, after a plea and its reply.
+pub spec fn is_beaten(
+  board: Board,
+  spent: [Text],
+  plea: Ending,
+  reply: Ending,
+  breath: Int,
+) -> Bool {
+  is_winnable(board, spent + [plea.word, reply.word], board.barred_after(plea), breath)
+}
+
 pub spec fn is_safe(spent: [Text], plea: Ending, reply: Ending) -> Bool {
   reply.sound == plea.sound and reply.word != plea.word and not spent.has(reply.word)
 }
@@ -90,23 +101,10 @@ fn Search.wins_with(edit self, position: Position, plea: Ending, breath_after: S
   for at, reply in replies {
     invariant @board == old @board
     invariant every tried in replies[..at] {
-      is_winnable(
-        @board,
-        position.spent + [plea.word, tried.word],
-        @board.barred_after(plea),
-        breath_after,
-      )
+      is_beaten(@board, position.spent, plea, tried, breath_after)
     }
 
-    next = @board.after(position, plea, reply)
-    proof order_is_ignored(
-      @board,
-      next.spent,
-      position.spent + [plea.word, reply.word],
-      next.barred,
-      breath_after,
-    )
-    if not @can_win(next, breath_after) { return false }
+    if not @can_win(advance(@board, position, plea, reply), breath_after) { return false }
   }
 
   true
@@ -138,4 +136,29 @@ pub fn Search.breaths_needed(edit self, position: Position, most: Size) -> Int {
   }
 
   most + 1
+}
+
+// The position after a couplet, along with what that means for the definition of a win.
+pub fn advance(board: Board, position: Position, plea: Ending, reply: Ending) -> Position {
+  claim result == board.after(position, plea, reply)
+  claim every breath: Int {
+    is_winnable(board, result.spent, result.barred, breath)
+      == is_beaten(board, position.spent, plea, reply, breath)
+  }
+
+  next = board.after(position, plea, reply)
+  prove every breath: Int {
+    is_winnable(board, next.spent, next.barred, breath)
+      == is_beaten(board, position.spent, plea, reply, breath)
+  } by {
+    order_is_ignored(
+      board,
+      next.spent,
+      position.spent + [plea.word, reply.word],
+      next.barred,
+      breath,
+    )
+  }
+
+  next
 }
