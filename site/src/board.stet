@@ -10,8 +10,7 @@ pub data Board {
   bars_repeats: Bool = false,
 }
 
-// All that the rest of a conversation depends on. `spent` is sorted, so that two positions are
-// equal whatever order their words were spoken in.
+// All that the rest of a conversation depends on, apart from its breath.
 pub data Position { spent: List<Text> = [], barred: Sound? = none }
 
 // The endings that the visitor may open the next couplet with.
@@ -43,6 +42,7 @@ pub fn Board.barred_after(self, plea: Ending) -> Sound? {
   if @bars_repeats { plea.sound } else { none }
 }
 
+// The spent words are sorted, so that different orders of play reach equal positions.
 pub fn Board.after(self, position: Position, plea: Ending, reply: Ending) -> Position {
   claim every word: Text {
     result.spent.has(word) == (position.spent.has(word) or word == plea.word or word == reply.word)

@@ -1,0 +1,100 @@
+// One try at an encounter: the couplets so far, and the rules that they keep.
+import ./board { Position }
+import ./encounter { Encounter }
+import ./foresight { Search, is_beaten, is_safe }
+import ./reply { stubbornest }
+import ./sounds { Ending, Gift }
+
+pub data Couplet { plea: Ending, reply: Ending }
+pub type Outcome = gave(Gift) | out_of_breath | out_of_words
+
+pub type Conversation { pub readonly encounter: Encounter, pub readonly couplets: List<Couplet> }
+  claim @couplets.size <= @encounter.breath
+  // Every line is answered with a rhyme.
+  claim every couplet in @couplets { couplet.reply.sound == couplet.plea.sound }
+  // Nobody ends on a word that either side has ended on before.
+  claim every couplet in @couplets { couplet.reply.word != couplet.plea.word }
+  claim every later in 0..@couplets.size {
+    every earlier in 0..later {
+      not @couplets[earlier].ends_on(@couplets[later].plea.word)
+        and not @couplets[earlier].ends_on(@couplets[later].reply.word)
+    }
+  }
+  // Once the official has given way, there's nothing more to say.
+  claim every at, couplet in @couplets {
+    @encounter.board.pleas.has(couplet.plea)
+      and (@encounter.board.evasions.has(couplet.reply)
+        or (couplet.gives_way() and at == @couplets.size - 1))
+  }
+
+pub fn Couplet.ends_on(self, word: Str) -> Bool { @plea.word == word or @reply.word == word }
+
+pub fn Couplet.gives_way(self) -> Bool { @reply == @plea.sound.last_resort() }
+
+pub fn Conversation.new(encounter: Encounter) -> Conversation {
+  Conversation { encounter, couplets: [] }
+}
+
+pub fn Conversation.breath_left(self) -> Size { @encounter.breath - @couplets.size }
+
+pub fn Conversation.position(self) -> Position {
+  claim every word: Text {
+    result.spent.has(word) == any couplet in @couplets { couplet.ends_on(word) }
+  }
+
+  Position {
+    spent: @couplets.flat_map(couplet => [couplet.plea.word, couplet.reply.word]),
+    barred: if @couplets.last() is some(last) {
+      @encounter.board.barred_after(last.plea)
+    } else {
+      none
+    },
+  }
+}
+
+pub fn Conversation.open_pleas(self) -> List<Ending> { @encounter.board.open_pleas(@position()) }
+
+// This is none for as long as the conversation goes on.
+pub fn Conversation.outcome(self) -> Outcome? {
+  if @couplets.last() is some(last) and last.gives_way() { return :gave(last.plea.sound.gift) }
+  if @breath_left() == 0 { return :out_of_breath }
+  if @open_pleas().is_empty() { return :out_of_words }
+  none
+}
+
+// Speaks a plea, and has the official answer it. Returns false if it can't be said now.
+pub fn Conversation.speak(edit self, plea: Ending) -> Bool {
+  spec board = old @encounter.board
+  spec spent = old @position().spent
+  claim result == old (@outcome() is none and @open_pleas().has(plea))
+  claim @encounter == old @encounter
+  claim if not result { @couplets == old @couplets }
+  claim if result {
+    @couplets.last() is some(last) and last.plea == plea and @couplets == old @couplets + [last]
+  }
+
+  // The official gives way if no safe rhyme remains, and never otherwise.
+  claim if result and @couplets.last() is some(last) {
+    last.gives_way() == every other in board.evasions { not is_safe(spent, plea, other) }
+  }
+
+  // No other safe reply would have held out for more of the breath that's left.
+  claim if result and @couplets.last() is some(last) {
+    every other in board.evasions {
+      every breath in 0..=@breath_left() {
+        if is_safe(spent, plea, other) and is_beaten(board, spent, plea, last.reply, breath) {
+          is_beaten(board, spent, plea, other, breath)
+        }
+      }
+    }
+  }
+
+  if @outcome() is not none or not @open_pleas().has(plea) { return false }
+  var search = Search(@encounter.board)
+  evasion = stubbornest(edit search, @position(), plea, @breath_left() - 1)
+  @couplets.push(Couplet { plea, reply: evasion else plea.sound.last_resort() })
+  true
+}
+
+// Goes back to before the last couplet, as if it had never been spoken.
+pub fn Conversation.take_back(edit self) { _ = @couplets.pop() }

@@ -1,0 +1,52 @@
+import ./board { Board }
+import ./boards { ending, endings, spelled }
+
+fn begin(pleas: [Ending], evasions: [Ending], bars_repeats: Bool = false) -> Conversation {
+  Conversation(Encounter.on(Board { pleas, evasions, bars_repeats }, 9) else panic("it can be won"))
+}
+
+fn at_the_gate() -> Conversation {
+  begin(endings("knee tea fee", :ee) + endings("coat", :oat), endings("tea fee", :ee))
+}
+
+test "the official evades while he can, and then gives way" {
+  var talk = at_the_gate()
+  expect talk.speak(ending("tea", :ee)) and talk.outcome() is none and talk.breath_left() == 1
+  expect talk.speak(ending("knee", :ee)) and talk.outcome() == :gave(:key)
+  expect spelled(talk.couplets.map(couplet => couplet.reply)) == "fee key"
+}
+
+test "a wasted line runs the visitor out of breath" {
+  var talk = begin(endings("knee three tea", :ee), endings("tea decree", :ee))
+  expect talk.speak(ending("knee", :ee)) and talk.speak(ending("three", :ee))
+  expect talk.outcome() == :out_of_breath
+}
+
+test "a visitor can run out of words with breath to spare" {
+  pleas = endings("knee three", :ee) + endings("coat", :oat)
+  var talk = begin(pleas, [ending("tea", :ee), ending("moat", :oat)], bars_repeats: true)
+  expect talk.speak(ending("coat", :oat)) and talk.speak(ending("knee", :ee))
+  expect talk.outcome() == :out_of_words and talk.breath_left() == 1
+}
+
+test "cornering him on the wrong sound ends it with the wrong gift" {
+  var talk = at_the_gate()
+  expect talk.speak(ending("coat", :oat)) and talk.outcome() == :gave(:goat)
+  expect not talk.speak(ending("tea", :ee))
+}
+
+test "a spent word, an unknown word and a wrong sound are refused, and cost no breath" {
+  var talk = at_the_gate()
+  expect talk.speak(ending("tea", :ee))
+  for plea in endings("tea fee tree key coat", :ee) { expect not talk.speak(plea) }
+  expect talk.breath_left() == 1
+}
+
+test "taking a couplet back restores its words and its breath" {
+  var talk = at_the_gate()
+  expect talk.speak(ending("coat", :oat))
+  talk.take_back()
+  expect talk == at_the_gate()
+  talk.take_back()
+  expect talk == at_the_gate()
+}
