@@ -1,0 +1,22 @@
+// The town's officials, in the order that a visitor meets them.
+import ./encounter { Encounter }
+import ./script { Script }
+import ./verse/gatekeeper
+
+pub table Official | title: Str   | place: Str {
+  gatekeeper       | "Gatekeeper" | "The Town Gate"
+}
+
+// No poem is longer than this many couplets, apart from its first and last.
+pub const most_breath = 6
+
+const scripts: List<Script> = [gatekeeper.verse]
+
+// These are solved as the page is built, so a deal that couldn't be won would stop the build.
+const first_encounters: List<Encounter> = scripts.map(written => {
+  Encounter.on(written.board(written.first_deal), most_breath) else panic("a deal can't be won")
+})
+
+pub fn Official.script(self) -> read Script { scripts[Int(self)] }
+
+pub fn Official.first_encounter(self) -> Encounter { first_encounters[Int(self)] }

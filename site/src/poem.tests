@@ -1,0 +1,75 @@
+import ./boards { ending }
+import ./officials { Official }
+
+fn last_word(line: Line) -> Text { line.parts().1.lower_ascii() }
+
+expect Line { speaker: :visitor, text: "He’s only said “Squeak.”" }.parts()
+  == ("He’s only said “", "Squeak", ".”")
+
+expect Line { speaker: :visitor, text: "…" }.parts() == ("", "", "…")
+
+test "splitting a line loses none of it" (line: Line) {
+  (lead, word, tail) = line.parts()
+  expect "{lead}{word}{tail}" == line.text
+}
+
+test "a finished conversation is a whole poem" {
+  var talk = Conversation(Official.gatekeeper.first_encounter())
+  expect talk.speak(ending("coat", :oat)) and talk.speak(ending("throat", :oat))
+  expect compose(Official.gatekeeper.script(), talk).map(line => "{line.speaker.name}: {line.text}")
+    == [
+      "official: Who goes there? Go away. It is dreadfully late.",
+      "visitor: I have come for the thing that will open this gate.",
+      "visitor: It is starting to sleet, and I haven’t a coat.",
+      "official: The last fellow who asked is still down in the moat.",
+      "visitor: I have stood here so long I’ve a frog in my throat.",
+      "official: You have beaten me, stranger. Here. Take it. My goat.",
+      "visitor: But the gate is still locked! And it’s eating my hat!",
+      "official: She’s called Susan. No refunds. And that, friend, is that.",
+    ]
+}
+
+test "every prepared line ends on the word that drops into it" {
+  script = each(Official.all).script()
+  for family in script.families {
+    spoken = family.rhymes.map(rhyme => ending(rhyme.word, family.sound))
+    for plea in spoken { expect last_word(plea_line(script, plea)) == plea.word }
+    for reply in spoken + [family.sound.last_resort()] {
+      expect last_word(reply_line(script, Couplet { plea: spoken[0], reply })) == reply.word
+    }
+  }
+}
+
+test "no fixed line ends on a word that another line could end on" {
+  script = each(Official.all).script()
+  var taken = Set<Text>()
+  for family in script.families {
+    taken.add(family.sound.gift.name)
+    for rhyme in family.rhymes { taken.add(rhyme.word) }
+  }
+
+  for fixed in [script.greeting, script.dismissal]
+      + script.families.map(family => family.farewell) {
+    for text in [fixed.visitor, fixed.official] {
+      word = last_word(Line { speaker: :visitor, text })
+      expect not taken.has(word)
+      taken.add(word)
+    }
+  }
+}
+
+test "however it's played, a conversation ends as couplets with no ending twice" (
+  official: Official,
+  choices: [u8; 6],
+) {
+  var talk = Conversation(official.first_encounter())
+  for choice in choices {
+    if talk.outcome() is not none { break }
+    open = talk.open_pleas()
+    expect talk.speak(open[Int(choice) % open.size])
+  }
+
+  lines = compose(official.script(), talk)
+  expect lines.size == 2 * (talk.couplets.size + 2)
+  expect Set.of(lines.map(last_word)).size == lines.size
+}

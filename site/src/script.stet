@@ -1,0 +1,61 @@
+// What's written for an official: the prepared lines, and who holds which word.
+import ./board { Board }
+import ./sounds { Ending, Sound }
+
+// A line of verse, with a gap for its last word.
+pub type Prepared = Text where it.has('_')
+
+// A word has a line for each side, since it can be dealt to either.
+pub data Rhyme { word: Text, plea: Prepared, evasion: Prepared }
+
+// A fixed couplet, which opens or closes a poem.
+pub data Exchange { visitor: Text, official: Text }
+
+pub data Family { sound: Sound, rhymes: List<Rhyme>, surrender: Prepared, farewell: Exchange }
+
+// Who may say each word. A word that isn't dealt takes no part in the conversation.
+pub data Deal { visitor: List<Text> = [], shared: List<Text> = [], official: List<Text> = [] }
+
+pub data Script {
+  predicament: Text,
+  lesson: Text,
+  bars_repeats: Bool = false,
+  first_deal: Deal,
+  greeting: Exchange,
+  dismissal: Exchange,
+  families: List<Family>,
+}
+
+pub fn Script.board(self, deal: Deal) -> Board {
+  Board {
+    pleas: @endings(deal.shared + deal.visitor),
+    // Shared words come first, so that an official with nothing to lose spends those out of spite.
+    evasions: @endings(deal.shared + deal.official),
+    bars_repeats: @bars_repeats,
+  }
+}
+
+// Every way in which these words can be said.
+pub fn Script.endings(self, words: [Text]) -> List<Ending> {
+  var endings = List<Ending>()
+  for word in words {
+    for family in @families {
+      if family.rhymes.any(rhyme => rhyme.word == word) {
+        endings.push(Ending { word, sound: family.sound })
+      }
+    }
+  }
+
+  endings
+}
+
+pub fn Script.sounds(self) -> List<Sound> { @families.map(family => family.sound) }
+
+pub fn Script.family(self, sound: Sound) -> read Family {
+  @families.first_where(family => family.sound == sound) else panic("no family has that sound")
+}
+
+pub fn Script.rhyme(self, ending: Ending) -> read Rhyme {
+  @family(ending.sound).rhymes.first_where(rhyme => rhyme.word == ending.word)
+    else panic("no line has that ending")
+}

@@ -1,0 +1,105 @@
+// The first encounter, which teaches that a shared word can be taken before the official uses it.
+import ../script { Deal, Exchange, Family, Rhyme, Script }
+
+pub const verse = Script {
+  predicament: "It’s sleeting, the gate is locked, and he would rather say anything than KEY.",
+  lesson: "He must rhyme with whatever you say, and no word can be used twice. Say a "
+    + "shared word yourself, and he loses two: the one you took, and the one he "
+    + "answers with.",
+  first_deal: Deal {
+    visitor: ["knee", "three", "throat"],
+    shared: ["tea", "fee", "quay", "brie", "coat"],
+    official: ["decree", "moat"],
+  },
+  greeting: Exchange {
+    official: "Who goes there? Go away. It is dreadfully late.",
+    visitor: "I have come for the thing that will open this gate.",
+  },
+  dismissal: Exchange {
+    visitor: "I have said all I can. Was it nearly enough?",
+    official: "Not by half. There’s a ditch. You can try sleeping rough.",
+  },
+  families: [like_key, like_goat],
+}
+
+const like_key = Family {
+  sound: :ee,
+  rhymes: [
+    Rhyme {
+      word: "tea",
+      plea: "I have walked forty miles, and I’m gasping for _.",
+      evasion: "I should love to assist, but it’s time for my _.",
+    },
+    Rhyme {
+      word: "knee",
+      plea: "Look, I’m begging you nicely. I’m down on one _.",
+      evasion: "I can’t bend to the lock. It’s the damp, and my _.",
+    },
+    Rhyme {
+      word: "fee",
+      plea: "Would a button and half a pork pie meet the _?",
+      evasion: "There’s a form, and a form for the form, and a _.",
+    },
+    Rhyme {
+      word: "three",
+      plea: "You will open this gate when I’ve counted to _!",
+      evasion: "We are open on Tuesdays, from five-to till _.",
+    },
+    Rhyme {
+      word: "flea",
+      plea: "I have nothing at all to declare but a _.",
+      evasion: "We are full. There is not enough room for a _.",
+    },
+    Rhyme {
+      word: "quay",
+      plea: "I was sick on the boat, and again on the _.",
+      evasion: "Try the tradesmen’s way in. It’s just under the _.",
+    },
+    Rhyme {
+      word: "brie",
+      plea: "I am not above bribes. Are you partial to _?",
+      evasion: "I was bribed once before, and I still smell of _.",
+    },
+    Rhyme {
+      word: "decree",
+      plea: "I’m a sort of a duke! Open up, by _!",
+      evasion: "All the hinges are resting, by royal _.",
+    },
+  ],
+  surrender: "Oh, there must be another… no… Blast! Here’s the _.",
+  farewell: Exchange {
+    visitor: "Why, how kind! And I hardly so much as asked twice.",
+    official: "Wipe your feet. And I hope you get eaten by mice.",
+  },
+}
+
+const like_goat = Family {
+  sound: :oat,
+  rhymes: [
+    Rhyme {
+      word: "coat",
+      plea: "It is starting to sleet, and I haven’t a _.",
+      evasion: "What you want is at home, in my other good _.",
+    },
+    Rhyme {
+      word: "moat",
+      plea: "If you don’t let me in, I shall bathe in your _.",
+      evasion: "The last fellow who asked is still down in the _.",
+    },
+    Rhyme {
+      word: "note",
+      plea: "I’m expected! My mother has written a _.",
+      evasion: "Your concerns are important. I’m making a _.",
+    },
+    Rhyme {
+      word: "throat",
+      plea: "I have stood here so long I’ve a frog in my _.",
+      evasion: "I would shout for the porter, but oh, my poor _!",
+    },
+  ],
+  surrender: "You have beaten me, stranger. Here. Take it. My _.",
+  farewell: Exchange {
+    visitor: "But the gate is still locked! And it’s eating my hat!",
+    official: "She’s called Susan. No refunds. And that, friend, is that.",
+  },
+}
