@@ -52,6 +52,8 @@ pub fn Conversation.position(self) -> Position {
   }
 }
 
+pub fn Conversation.pleas(self) -> List<Ending> { @couplets.map(couplet => couplet.plea) }
+
 pub fn Conversation.open_pleas(self) -> List<Ending> { @encounter.board.open_pleas(@position()) }
 
 // This is none for as long as the conversation goes on.

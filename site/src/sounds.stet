@@ -47,3 +47,6 @@ pub table Sound | gift: Gift {
 pub data Ending { word: Text, sound: Sound }
 
 pub fn Sound.last_resort(self) -> Ending { Ending { word: @gift.name, sound: self } }
+
+// The page names a sound by its last resort, as in "rhymes with KEY".
+pub fn Sound.label(self) -> Text { @gift.name.upper_ascii() }

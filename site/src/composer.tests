@@ -1,0 +1,33 @@
+import test_tabs { css, open_tab }
+
+import ./playing { enter, poem_endings, words_in }
+
+with test_tabs
+
+test "a typed word drops into its line, and is answered once it's said" {
+  tab = open_tab("/meet/gatekeeper")
+  expect tab.is_focused("Your ending")
+  tab.type("Your ending", " Tea! ")
+  expect words_in(tab, ".draft .verse") == "I have walked forty miles, and I’m gasping for tea."
+  expect poem_endings(tab) == "late gate"
+  tab.click("Say it")
+  expect poem_endings(tab) == "late gate tea fee"
+  expect tab.value("Your ending") == "" and tab.count(css(".draft")) == 0
+}
+
+test "a word that can't be said is explained, and adds no line" {
+  (word, complaint) = each(
+    ("tea", "TEA is spent. Nobody may end on the same word twice."),
+    ("fee", "FEE is spent. Nobody may end on the same word twice."),
+    ("decree", "Only the Gatekeeper has a line for DECREE."),
+    ("key", "It’s no good your saying KEY. It has to come from the Gatekeeper."),
+    ("orange", "You have no line for ORANGE. Choose one of your own words, or a shared one."),
+    ("?", "Type the word that you want your line to end on."),
+  )
+  tab = open_tab("/meet/gatekeeper")
+  enter(tab, "tea {word}")
+  expect words_in(tab, ".complaint") == complaint
+  expect poem_endings(tab) == "late gate tea fee"
+  tab.type("Your ending", "k")
+  expect words_in(tab, ".complaint") == ""
+}

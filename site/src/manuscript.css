@@ -1,0 +1,34 @@
+.verses { list-style: none; margin: 0; padding: 0 }
+
+/* The rules answer at once. It's only these delays that make the official seem to think. */
+.verses li {
+  --wait: 0s;
+  display: grid;
+  grid-template-columns: var(--margin) 1fr;
+  align-items: baseline;
+  margin: 0;
+  animation: appear 0.3s var(--wait) backwards;
+}
+.verses li:nth-child(even) { --wait: var(--pause); margin-bottom: 0.6rem }
+
+.speaker {
+  padding-right: 0.7rem;
+  font: 700 0.62rem var(--font-label);
+  letter-spacing: 0.05em;
+  text-align: right;
+  text-transform: uppercase;
+  color: var(--voice);
+}
+
+.verse { font-size: 1.1rem; line-height: 1.45 }
+.ending { white-space: nowrap }
+.ending b {
+  display: inline-block;
+  color: var(--voice);
+  animation: drop 0.4s calc(var(--wait, 0s) + 0.1s) var(--bounce) backwards;
+}
+
+@media (max-width: 560px) {
+  .speaker { overflow: hidden; align-self: stretch; width: 3px; padding: 0; background: var(--voice) }
+  .verse { font-size: 1rem; line-height: 1.35 }
+}

@@ -1,0 +1,44 @@
+// Makes sense of what the player has typed.
+import ./conversation { Conversation }
+import ./sounds { Ending, Sound }
+
+pub type Refusal = spent | barred | officials_only | last_resort | unknown
+
+// A word that can be said has one ending for each way of saying it.
+pub type Meaning = nothing | sayable(List<Ending>) | refused(Refusal)
+
+// Capitals, spaces and the punctuation that ends a line make no difference.
+pub fn tidy(typed: Str) -> Text {
+  var word = ""
+  for letter in typed.lower_ascii().chars {
+    if letter is not ' ' | '\u{a0}' | '.' | ',' | '!' | '?' { word.push_char(letter) }
+  }
+
+  word
+}
+
+pub fn meaning_of(word: Str, talk: Conversation, sounds: [Sound]) -> Meaning {
+  if word.is_empty() { return :nothing }
+  ways = talk.open_pleas().filter(plea => plea.word == word)
+  if ways.is_empty() { :refused(refusal_of(word, talk, sounds)) } else { :sayable(ways) }
+}
+
+fn refusal_of(word: Str, talk: Conversation, sounds: [Sound]) -> Refusal {
+  board = talk.encounter.board
+  if talk.couplets.any(couplet => couplet.ends_on(word)) { return :spent }
+  if board.pleas.any(plea => plea.word == word) { return :barred }
+  if board.evasions.any(evasion => evasion.word == word) { return :officials_only }
+  if sounds.any(sound => sound.gift.name == word) { return :last_resort }
+  :unknown
+}
+
+pub fn explain(refusal: Refusal, word: Str, title: Str) -> Text {
+  shouted = word.upper_ascii()
+  match refusal {
+    :spent => "{shouted} is spent. Nobody may end on the same word twice."
+    :barred => "{shouted} must wait. The {title} won’t hear the same sound twice running."
+    :officials_only => "Only the {title} has a line for {shouted}."
+    :last_resort => "It’s no good your saying {shouted}. It has to come from the {title}."
+    :unknown => "You have no line for {shouted}. Choose one of your own words, or a shared one."
+  }
+}
