@@ -27,6 +27,8 @@ pub type Conversation { pub readonly encounter: Encounter, pub readonly couplets
         or (couplet.gives_way() and at == @couplets.size - 1))
   }
 
+pub fn Outcome.is_win(self) -> Bool { self is :gave(gift) and gift.is_prize }
+
 pub fn Couplet.ends_on(self, word: Str) -> Bool { @plea.word == word or @reply.word == word }
 
 pub fn Couplet.gives_way(self) -> Bool { @reply == @plea.sound.last_resort() }

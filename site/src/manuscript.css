@@ -11,6 +11,10 @@
 }
 .verses li:nth-child(even) { --wait: var(--pause); margin-bottom: 0.6rem }
 
+/* A finished poem's last couplet waits for the one before it. */
+.finished li:nth-last-child(2) { --wait: calc(var(--pause) * 2) }
+.finished li:last-child { --wait: calc(var(--pause) * 2.8) }
+
 .speaker {
   padding-right: 0.7rem;
   font: 700 0.62rem var(--font-label);

@@ -1,8 +1,8 @@
 // Draws lines of verse.
 import ./poem { Line }
 
-pub view Verses(lines: [Line], title: Str) {
-  <ol class="verses">
+pub view Verses(lines: [Line], title: Str, is_finished: Bool) {
+  <ol class="verses" class.finished={is_finished}>
     for line in lines key line.text {
       <li><Verse line={line} title={title}/></li>
     }

@@ -1,5 +1,27 @@
-.meeting { max-width: 80rem; margin: 0 auto; padding: 0 1.25rem 1.25rem }
+.meeting {
+  display: grid;
+  grid-template: "wings poem" / minmax(0, 1fr) minmax(0, 1fr);
+  gap: 0.8rem 1.25rem;
+  max-width: 80rem;
+  margin: 0 auto;
+  padding: 0 1.25rem 1.25rem;
+}
 
+.wings { grid-area: wings }
+.lesson { margin: 0.8rem 0.5rem 0; line-height: 1.4; color: var(--moonlight) }
+
+.manuscript { grid-area: poem; display: flex; flex-direction: column }
 .manuscript header { margin-bottom: 1rem; padding-bottom: 0.7rem; border-bottom: 3px double var(--rule); text-align: center }
 .manuscript h1 { margin: 0; font-size: 1.9rem; line-height: 1.15 }
 .predicament { margin: 0.2rem 0 0; font-style: italic; color: var(--faded); text-wrap: balance }
+
+footer { display: flex; flex-wrap: wrap; align-items: center; gap: 0.2rem; margin-top: auto; padding-top: 0.8rem }
+
+.breath { display: flex; align-items: center; gap: 2px; margin: 0 auto 0 0; font-weight: 700; color: var(--visitor) }
+.breath span { margin-left: 0.3rem }
+.puff { width: 1.3rem; fill: #9fdcd8; stroke: var(--visitor); stroke-width: 1.8; transition: 0.4s }
+.puff.gone { fill: transparent; opacity: 0.35; stroke-dasharray: 3 }
+
+@media (max-width: 1000px) {
+  .meeting { display: flex; flex-direction: column; max-width: 42rem; padding-inline: 0.5rem }
+}

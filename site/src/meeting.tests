@@ -23,3 +23,36 @@ test "an official who doesn't exist has a way back" {
   tab = open_tab("/meet/dogcatcher")
   expect tab.is_visible("No such street") and tab.is_visible("Back to town")
 }
+
+test "each couplet costs a breath, and a refused word costs none" {
+  tab = open_tab("/meet/gatekeeper")
+  expect words_in(tab, ".breath") == "4 breaths left"
+  enter(tab, "tea tea orange quay knee")
+  expect words_in(tab, ".breath") == "1 breath left"
+  expect tab.count(css(".puff")) == 4 and tab.count(css(".puff.gone")) == 3
+}
+
+test "the verdict says how it ended" {
+  (words, verdict) = each(
+    ("tea quay knee three", "Cornered! You have won the key to the town."),
+    ("coat throat", "Fobbed off! Wrong corner. Still, you may keep Susan the goat."),
+    ("knee three quay coat", "Out of breath The Gatekeeper outlasted you. There is a way, though."),
+  )
+  tab = open_tab("/meet/gatekeeper")
+  enter(tab, words)
+  expect words_in(tab, ".announcement > *") == verdict
+  expect not tab.is_visible("Your ending") and tab.is_focused(css("#verdict"))
+  expect tab.count(css(".tile:enabled")) == 0
+}
+
+test "a couplet can be taken back, even after the end" {
+  tab = open_tab("/meet/gatekeeper")
+  expect tab.is_disabled("Take it back")
+  enter(tab, "tea coat throat")
+  tab.click("Take it back")
+  expect poem_endings(tab) == "late gate tea fee coat moat"
+  expect words_in(tab, ".breath") == "2 breaths left"
+  tab.type("Your ending", "kn")
+  tab.click("Start over")
+  expect poem_endings(tab) == "late gate" and tab.value("Your ending") == ""
+}

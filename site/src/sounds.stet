@@ -3,23 +3,23 @@
 
 // What an official parts with on running out of rhymes. A prize is what the visitor came for, and
 // any other gift just gets rid of them.
-pub table Gift | is_prize: Bool {
-  key          | true
-  goat         | false
-  ride         | true
-  oar          | true
-  eel          | false
-  bed          | true
-  swede        | false
-  now          | true
-  crow         | false
-  loose        | true
-  shoes        | false
-  snail        | false
-  prose        | true
-  cows         | false
-  dose         | false
-  mouse        | false
+pub table Gift | is_prize: Bool | described: Str {
+  key          | true           | "the key to the town"
+  goat         | false          | "Susan the goat"
+  ride         | true           | "a ride on the ferry"
+  oar          | true           | "the loan of one oar"
+  eel          | false          | "an affectionate eel"
+  bed          | true           | "a bed for the night"
+  swede        | false          | "a prize-winning swede"
+  now          | true           | "an appointment, right now"
+  crow         | false          | "a crow with a grievance"
+  loose        | true           | "your liberty"
+  shoes        | false          | "the Judge’s warm shoes"
+  snail        | false          | "a snail-at-law"
+  prose        | true           | "plain speech for the whole town"
+  cows         | false          | "both municipal cows"
+  dose         | false          | "a dose of pond tonic"
+  mouse        | false          | "the Mayor’s chief aide"
 }
 
 // Every sound has a gift whose name is its rhyme of last resort, so no line can go unanswered.

@@ -1,0 +1,30 @@
+import test_tabs { css, open_tab }
+
+import ./playing { enter, poem_endings, words_in }
+
+with test_tabs
+
+test "the words are sorted by sound, and by who may say them" {
+  tab = open_tab("/meet/gatekeeper")
+  expect words_in(tab, ".like-key .yours b") == "knee three"
+  expect words_in(tab, ".like-key .shared b") == "tea fee quay brie"
+  expect words_in(tab, ".like-key .theirs b") == "decree"
+  expect words_in(tab, ".like-goat b") == "throat coat moat"
+  expect tab.texts(css(".evasions")) == ["5 evasions", "2 evasions"]
+  expect words_in(tab, ".prize strong") == "KEY"
+}
+
+test "spent words are crossed out, and come off the count" {
+  tab = open_tab("/meet/gatekeeper")
+  enter(tab, "brie throat")
+  expect words_in(tab, "[data-spent-by=visitor] del") == "brie throat"
+  expect words_in(tab, "[data-spent-by=official] del") == "tea coat"
+  expect tab.texts(css(".evasions")) == ["3 evasions", "1 evasion"]
+  expect tab.is_disabled("Say tea, to rhyme with key")
+}
+
+test "a word can be clicked, and a double click says it once" {
+  tab = open_tab("/meet/gatekeeper")
+  tab.double_click("Say quay, to rhyme with key")
+  expect poem_endings(tab) == "late gate quay tea"
+}

@@ -1,0 +1,19 @@
+.verdict {
+  display: flex;
+  flex-wrap: wrap;
+  align-items: center;
+  gap: 0.5rem 0.8rem;
+  padding: 0.6rem 0.9rem;
+  border: 2px solid var(--ink);
+  border-radius: 0.6rem;
+  background: #ebdfc3;
+  animation: stamp 0.4s calc(var(--pause) * 3.4) var(--bounce) backwards;
+}
+.verdict.won { background: #fadd8c }
+#verdict:focus-visible { outline: none }
+
+.announcement { flex: 1 1 11rem }
+h2 { margin: 0; font-size: 1.4rem; line-height: 1.2 }
+p { margin: 0; line-height: 1.3 }
+
+@keyframes stamp { from { opacity: 0; scale: 0.8; rotate: -3deg } }

@@ -1,0 +1,30 @@
+// Says how a conversation ended.
+import ./conversation { Outcome }
+import ./officials { Official }
+
+pub view Verdict(official: Official, outcome: Outcome) {
+  (headline, detail) = announce(outcome, official.title)
+
+  <div
+    id="verdict"
+    class="verdict"
+    class.won={outcome.is_win()}
+    tabindex="-1"
+    on.mount={Window.focus("verdict")}
+  >
+    <div class="announcement">
+      <h2>{headline}</h2>
+      <p>{detail}</p>
+    </div>
+  </div>
+}
+
+fn announce(outcome: Outcome, title: Str) -> (Text, Text) {
+  match outcome {
+    :gave(gift) if gift.is_prize => ("Cornered!", "You have won {gift.described}.")
+    :gave(gift) => ("Fobbed off!", "Wrong corner. Still, you may keep {gift.described}.")
+    :out_of_breath => ("Out of breath", "The {title} outlasted you. There is a way, though.")
+    :out_of_words =>
+      ("Lost for words", "You have nothing left that you may say. Keep a word in hand.")
+  }
+}
