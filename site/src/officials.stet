@@ -1,16 +1,20 @@
 // The town's officials, in the order that a visitor meets them.
 import ./encounter { Encounter }
 import ./script { Script }
+import ./verse/ferrywoman
 import ./verse/gatekeeper
+import ./verse/innkeeper
 
 pub table Official | title: Str   | place: Str {
   gatekeeper       | "Gatekeeper" | "The Town Gate"
+  ferrywoman       | "Ferrywoman" | "The River Crossing"
+  innkeeper        | "Innkeeper"  | "Bolster’s Hotel"
 }
 
 // No poem is longer than this many couplets, apart from its first and last.
 pub const most_breath = 6
 
-const scripts: List<Script> = [gatekeeper.verse]
+const scripts: List<Script> = [gatekeeper.verse, ferrywoman.verse, innkeeper.verse]
 
 // These are solved as the page is built, so a deal that couldn't be won would stop the build.
 const first_encounters: List<Encounter> = scripts.map(written => {

@@ -28,3 +28,12 @@ test "a word can be clicked, and a double click says it once" {
   tab.double_click("Say quay, to rhyme with key")
   expect poem_endings(tab) == "late gate quay tea"
 }
+
+test "a word with two sounds is marked in both rows, and crossed out in both" {
+  tab = open_tab("/meet/innkeeper")
+  expect words_in(tab, ".tile small") == "⇅ swede ⇅ swede ⇅ bed ⇅ bed"
+  enter(tab, "need")
+  expect words_in(tab, ".like-bed del") == "read"
+    and words_in(tab, ".like-swede del") == "need read"
+  expect tab.texts(css(".evasions")) == ["5 evasions", "1 evasion"]
+}

@@ -1,0 +1,36 @@
+import ./boards { spelled }
+import ./conversation { Conversation }
+import ./transcript
+
+fn play(official: Official, said: Str) -> Conversation {
+  transcript.replay(official.first_encounter(), said.replace(" ", "-"))
+}
+
+test "each first encounter is won on its last breath" {
+  (official, said, replies) = each(
+    (Official.gatekeeper, "tea.ee quay.ee knee.ee three.ee", "fee brie decree key"),
+    (Official.ferrywoman, "four.ore snore.ore pour.ore shore.ore", "war door more oar"),
+    (Official.innkeeper, "need.eed plead.eed bread.ed said.ed head.ed", "read lead shed dead bed"),
+  )
+  talk = play(official, said)
+  expect spelled(talk.couplets.map(couplet => couplet.reply)) == replies
+  expect talk.outcome()?.is_win() == true and talk.breath_left() == 0
+}
+
+test "each booby prize can be had in a first encounter" {
+  (official, said, gift) = each(
+    (Official.gatekeeper, "coat.oat throat.oat", "goat"),
+    (Official.ferrywoman, "deal.eel meal.eel", "eel"),
+    (Official.innkeeper, "need.eed plead.eed agreed.eed", "swede"),
+  )
+  expect play(official, said).outcome() is some(:gave(given))
+    and given.name == gift
+    and not given.is_prize
+}
+
+test "a dealt word has a line, and is dealt once" {
+  written = each(Official.all).script()
+  dealt = written.first_deal.visitor + written.first_deal.shared + written.first_deal.official
+  expect Set.of(dealt).size == dealt.size
+  for word in dealt { expect 1 <= written.endings([word]).size <= 2 }
+}
