@@ -31,3 +31,16 @@ test "a word that can't be said is explained, and adds no line" {
   tab.type("Your ending", "k")
   expect words_in(tab, ".complaint") == ""
 }
+
+test "a word with two sounds waits for the player to choose one" {
+  tab = open_tab("/meet/clerk")
+  enter(tab, "bow")
+  expect poem_endings(tab) == "sixteen seen" and tab.is_focused("Rhyme it with NOW")
+  expect tab.texts(css(".draft .verse")) == [
+    "I can curtsy. Or would you prefer a low bow?",
+    "Here’s my form, in red tape, neatly tied in a bow.",
+  ]
+  tab.click("Rhyme it with CROW")
+  expect poem_endings(tab) == "sixteen seen bow no" and tab.is_focused("Your ending")
+  expect words_in(tab, ".complaint") == ""
+}

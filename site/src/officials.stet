@@ -1,6 +1,7 @@
 // The town's officials, in the order that a visitor meets them.
 import ./encounter { Encounter }
 import ./script { Script }
+import ./verse/clerk
 import ./verse/ferrywoman
 import ./verse/gatekeeper
 import ./verse/innkeeper
@@ -9,12 +10,13 @@ pub table Official | title: Str   | place: Str {
   gatekeeper       | "Gatekeeper" | "The Town Gate"
   ferrywoman       | "Ferrywoman" | "The River Crossing"
   innkeeper        | "Innkeeper"  | "Bolster’s Hotel"
+  clerk            | "Clerk"      | "The Office of Appointments"
 }
 
 // No poem is longer than this many couplets, apart from its first and last.
 pub const most_breath = 6
 
-const scripts: List<Script> = [gatekeeper.verse, ferrywoman.verse, innkeeper.verse]
+const scripts: List<Script> = [gatekeeper.verse, ferrywoman.verse, innkeeper.verse, clerk.verse]
 
 // These are solved as the page is built, so a deal that couldn't be won would stop the build.
 const first_encounters: List<Encounter> = scripts.map(written => {

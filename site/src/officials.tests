@@ -11,6 +11,7 @@ test "each first encounter is won on its last breath" {
     (Official.gatekeeper, "tea.ee quay.ee knee.ee three.ee", "fee brie decree key"),
     (Official.ferrywoman, "four.ore snore.ore pour.ore shore.ore", "war door more oar"),
     (Official.innkeeper, "need.eed plead.eed bread.ed said.ed head.ed", "read lead shed dead bed"),
+    (Official.clerk, "bow.oh vow.ow how.ow allow.ow row.ow", "no brow plough sow now"),
   )
   talk = play(official, said)
   expect spelled(talk.couplets.map(couplet => couplet.reply)) == replies
@@ -22,6 +23,7 @@ test "each booby prize can be had in a first encounter" {
     (Official.gatekeeper, "coat.oat throat.oat", "goat"),
     (Official.ferrywoman, "deal.eel meal.eel", "eel"),
     (Official.innkeeper, "need.eed plead.eed agreed.eed", "swede"),
+    (Official.clerk, "no.oh dough.oh ago.oh row.oh", "crow"),
   )
   expect play(official, said).outcome() is some(:gave(given))
     and given.name == gift
