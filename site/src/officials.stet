@@ -5,18 +5,29 @@ import ./verse/clerk
 import ./verse/ferrywoman
 import ./verse/gatekeeper
 import ./verse/innkeeper
+import ./verse/judge
+import ./verse/mayor
 
 pub table Official | title: Str   | place: Str {
   gatekeeper       | "Gatekeeper" | "The Town Gate"
   ferrywoman       | "Ferrywoman" | "The River Crossing"
   innkeeper        | "Innkeeper"  | "Bolster’s Hotel"
   clerk            | "Clerk"      | "The Office of Appointments"
+  judge            | "Judge"      | "The Court of Petty Sessions"
+  mayor            | "Mayor"      | "The Town Hall Balcony"
 }
 
 // No poem is longer than this many couplets, apart from its first and last.
 pub const most_breath = 6
 
-const scripts: List<Script> = [gatekeeper.verse, ferrywoman.verse, innkeeper.verse, clerk.verse]
+const scripts: List<Script> = [
+  gatekeeper.verse,
+  ferrywoman.verse,
+  innkeeper.verse,
+  clerk.verse,
+  judge.verse,
+  mayor.verse,
+]
 
 // These are solved as the page is built, so a deal that couldn't be won would stop the build.
 const first_encounters: List<Encounter> = scripts.map(written => {

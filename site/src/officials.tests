@@ -12,6 +12,16 @@ test "each first encounter is won on its last breath" {
     (Official.ferrywoman, "four.ore snore.ore pour.ore shore.ore", "war door more oar"),
     (Official.innkeeper, "need.eed plead.eed bread.ed said.ed head.ed", "read lead shed dead bed"),
     (Official.clerk, "bow.oh vow.ow how.ow allow.ow row.ow", "no brow plough sow now"),
+    (
+      Official.judge,
+      "news.ooz jail.ail queues.ooz deduce.ooss tale.ail use.ooss",
+      "choose bail excuse goose veil loose",
+    ),
+    (
+      Official.mayor,
+      "house.owz nose.ohz browse.owz close.ohz morose.ohss bows.ohz",
+      "vows suppose sows froze gross prose",
+    ),
   )
   talk = play(official, said)
   expect spelled(talk.couplets.map(couplet => couplet.reply)) == replies
@@ -24,6 +34,11 @@ test "each booby prize can be had in a first encounter" {
     (Official.ferrywoman, "deal.eel meal.eel", "eel"),
     (Official.innkeeper, "need.eed plead.eed agreed.eed", "swede"),
     (Official.clerk, "no.oh dough.oh ago.oh row.oh", "crow"),
+    (Official.judge, "news.ooz jail.ail queues.ooz tale.ail use.ooz", "shoes"),
+    (Official.judge, "jail.ail news.ooz veil.ail", "snail"),
+    (Official.mayor, "house.owz nose.ohz browse.owz close.ohz rows.owz", "cows"),
+    (Official.mayor, "close.ohss nose.ohz morose.ohss", "dose"),
+    (Official.mayor, "house.owss nose.ohz grouse.owss", "mouse"),
   )
   expect play(official, said).outcome() is some(:gave(given))
     and given.name == gift

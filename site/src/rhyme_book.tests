@@ -37,3 +37,16 @@ test "a word with two sounds is marked in both rows, and crossed out in both" {
     and words_in(tab, ".like-swede del") == "need read"
   expect tab.texts(css(".evasions")) == ["5 evasions", "1 evasion"]
 }
+
+test "the judge bars the sound that he has just heard, for one turn" {
+  tab = open_tab("/meet/judge")
+  enter(tab, "news queues")
+  expect words_in(tab, ".complaint")
+    == "QUEUES must wait. The Judge won’t hear the same sound twice running."
+  expect words_in(tab, ".barred strong") == "SHOES"
+  expect tab.is_disabled("Say use, to rhyme with shoes")
+    and tab.is_enabled("Say use, to rhyme with loose")
+  enter(tab, "jail")
+  expect words_in(tab, ".barred strong") == "SNAIL"
+    and tab.is_enabled("Say queues, to rhyme with shoes")
+}
