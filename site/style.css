@@ -51,6 +51,11 @@ html, body { background: var(--night) }
 
 .eyebrow { margin: 0; font: 700 0.7rem var(--font-label); letter-spacing: 0.12em; text-transform: uppercase; color: var(--official) }
 
+/* Every picture is flat color inside an ink line. */
+.drawing { display: block; fill: none; stroke: var(--ink); stroke-width: 3; stroke-linecap: round; stroke-linejoin: round }
+.drawing text { stroke: none }
+.after-pause { transition: opacity 0.2s var(--pause) }
+
 .notice { display: grid; justify-items: center; gap: 1rem; max-width: 34rem; margin: 3rem auto; text-align: center }
 
 @keyframes appear { from { opacity: 0 } }

@@ -1,6 +1,6 @@
 .meeting {
   display: grid;
-  grid-template: "wings poem" / minmax(0, 1fr) minmax(0, 1fr);
+  grid-template: "stage poem" auto "wings poem" 1fr / minmax(0, 1fr) minmax(0, 1fr);
   gap: 0.8rem 1.25rem;
   max-width: 80rem;
   margin: 0 auto;

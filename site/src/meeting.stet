@@ -9,6 +9,7 @@ import ./officials { Official }
 import ./poem
 import ./rhyme_book { RhymeBook }
 import ./sounds { Ending }
+import ./stage { Stage }
 import ./transcript
 import ./verdict { Verdict }
 
@@ -26,6 +27,7 @@ view Meeting(official: Official, edit said: Text = "") at "/meet/{official}" in 
 
   <title>"The {official.title} · Cornered by a Rhyme"</title>
   <main class="meeting">
+    <Stage official={official} talk={@talk}/>
     <section class="paper manuscript" aria-label="The poem">
       <header>
         <p class="eyebrow">{official.place}</p>

@@ -1,0 +1,26 @@
+import test_tabs { css, open_tab }
+
+import ./playing { enter, words_in }
+
+with test_tabs
+
+test "the gatekeeper gets more worried as his evasions go" {
+  tab = open_tab("/meet/gatekeeper")
+  expect tab.name_of(css(".stage")) == "The Gatekeeper, looking smug"
+  for (word, bubbles, feeling) in [
+    ("tea", "…tea! …fee!", "uneasy"), ("quay", "…quay! …brie!", "frantic"),
+    ("knee", "…knee! …decree!", "frantic"), ("three", "…three! …key!", "beaten"),
+  ] {
+    enter(tab, word)
+    expect words_in(tab, ".bubble text") == bubbles
+    expect tab.name_of(css(".stage")) == "The Gatekeeper, looking {feeling}"
+  }
+}
+
+test "he isn't worried about the goat" {
+  tab = open_tab("/meet/gatekeeper")
+  enter(tab, "coat")
+  expect tab.name_of(css(".stage")) == "The Gatekeeper, looking smug"
+  enter(tab, "throat")
+  expect tab.name_of(css(".stage")) == "The Gatekeeper, looking gloating"
+}
