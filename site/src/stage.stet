@@ -1,5 +1,6 @@
 // The picture of a conversation: both speakers, and the last two words that they ended on.
 import ./art/portraits { Portrait }
+import ./art/scenery { Backdrop }
 import ./art/visitor { Visitor }
 import ./conversation { Conversation }
 import ./mood { mood_of }
@@ -15,6 +16,7 @@ pub view Stage(official: Official, talk: Conversation) {
     role="img"
     aria-label="The {official.title}, looking {feeling.name}"
   >
+    <Backdrop official={official}/>
     <g transform="translate(122 172)"><g class="actor"><Visitor officials_mood={feeling}/></g></g>
     <g transform="translate(446 122)">
       <g class="actor {feeling.name}"><Portrait official={official} mood={feeling}/></g>

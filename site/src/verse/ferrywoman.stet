@@ -2,7 +2,7 @@
 import ../script { Deal, Exchange, Family, Rhyme, Script }
 
 pub const verse = Script {
-  predicament: "The town is over the river. A RIDE would get you there, and so would an OAR.",
+  predicament: "There’s a river in the way. A RIDE would get you over, and so would an OAR.",
   lesson: "Either prize will do, but count before you speak. She burns shared words to "
     + "starve you, and when her last evasion has gone, you still need one more word "
     + "to corner her with.",

@@ -2,7 +2,7 @@
 import ../script { Deal, Exchange, Family, Rhyme, Script }
 
 pub const verse = Script {
-  predicament: "It’s sleeting, the gate is locked, and he would rather say anything than KEY.",
+  predicament: "Night has fallen, the gate is locked, and he would rather say anything than KEY.",
   lesson: "He must rhyme with whatever you say, and no word can be used twice. Say a "
     + "shared word yourself, and he loses two: the one you took, and the one he "
     + "answers with.",
