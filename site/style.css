@@ -54,6 +54,7 @@ html, body { background: var(--night) }
 /* Every picture is flat color inside an ink line. */
 .drawing { display: block; fill: none; stroke: var(--ink); stroke-width: 3; stroke-linecap: round; stroke-linejoin: round }
 .drawing text { stroke: none }
+.gift { flex: none; width: var(--gift-size, 2.4rem) }
 .after-pause { transition: opacity 0.2s var(--pause) }
 
 .notice { display: grid; justify-items: center; gap: 1rem; max-width: 34rem; margin: 3rem auto; text-align: center }

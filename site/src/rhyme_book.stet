@@ -1,5 +1,6 @@
 // Shows every word that's in play, a sound at a time, with the last resort that lies behind them.
 
+import ./art/gifts { GiftIcon }
 import ./conversation { Conversation }
 import ./officials { Official }
 import ./sounds { Ending }
@@ -59,6 +60,7 @@ view Word(tile: Tile) {
 
 view LastResort(words: Stock) {
   <div class="last-resort" class.prize={words.sound.gift.is_prize}>
+    <GiftIcon gift={words.sound.gift}/>
     <div>
       <strong>{words.sound.label()}</strong>
       <small class="evasions">{words.evasions_left.with_noun("evasion", "evasions")}</small>

@@ -10,6 +10,9 @@
 .bubble.by-official { animation-delay: var(--pause) }
 .bubble text { font: italic 700 25px var(--font-sans); text-anchor: middle; fill: var(--voice) }
 
+.handed-over { animation: hand-over 0.8s calc(var(--pause) * 1.4) ease-out backwards }
+
+@keyframes hand-over { from { opacity: 0; translate: 130px 0; rotate: 360deg } }
 @keyframes breathe { to { translate: 0 3px } }
 @keyframes tremble { to { translate: 1.5px 0 } }
 @keyframes pop { from { opacity: 0; scale: 0.3 } }

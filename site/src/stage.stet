@@ -1,4 +1,5 @@
 // The picture of a conversation: both speakers, and the last two words that they ended on.
+import ./art/gifts { Medallion }
 import ./art/portraits { Portrait }
 import ./art/scenery { Backdrop }
 import ./art/visitor { Visitor }
@@ -30,6 +31,11 @@ pub view Stage(official: Official, talk: Conversation) {
         <g transform="translate(290 148) rotate(3)">
           <Bubble speaker={:official} word={last.reply.word}/>
         </g>
+      </g>
+    }
+    if talk.outcome() is some(:gave(gift)) {
+      <g transform="translate(232 212) scale(1.35)">
+        <g class="handed-over"><Medallion gift={gift}/></g>
       </g>
     }
   </svg>

@@ -24,3 +24,11 @@ test "he isn't worried about the goat" {
   enter(tab, "throat")
   expect tab.name_of(css(".stage")) == "The Gatekeeper, looking gloating"
 }
+
+test "the gift that's handed over is the one that he named" {
+  (words, gift) = each(("coat throat", "goat"), ("tea quay knee three", "key"))
+  tab = open_tab("/meet/gatekeeper")
+  expect tab.count(css(".handed-over")) == 0
+  enter(tab, words)
+  expect tab.attribute(css(".handed-over > g"), "data-gift") == gift
+}
