@@ -2,6 +2,7 @@
 import calls { CallError }
 
 import ./meeting
+import ./town
 
 pub view Frame(children: view()) {
   <div class="frame light">

@@ -8,16 +8,21 @@ import ./manuscript { Verses }
 import ./officials { Official }
 import ./poem
 import ./rhyme_book { RhymeBook }
+import ./satchel
 import ./sounds { Ending }
 import ./stage { Stage }
 import ./transcript
 import ./verdict { Verdict }
+import ./winnings { Keepsake }
 
 view Meeting(official: Official, edit said: Text = "") at "/meet/{official}" in Frame {
   live talk = transcript.replay(official.first_encounter(), @said)
   live lines = poem.compose(official.script(), @talk)
 
-  fn speak(plea: Ending) { @said = transcript.write(@talk.pleas() + [plea]) }
+  fn speak(plea: Ending) {
+    @said = transcript.write(@talk.pleas() + [plea])
+    if @talk.outcome() is some(:gave(gift)) { satchel.keep(Keepsake { gift, lines: @lines }) }
+  }
 
   fn take_back() {
     var earlier = copy @talk
@@ -38,7 +43,7 @@ view Meeting(official: Official, edit said: Text = "") at "/meet/{official}" in 
         <Verses lines={@lines} title={official.title} is_finished={@talk.outcome() is not none}/>
       </div>
       if @talk.outcome() is some(outcome) {
-        <Verdict official={official} outcome={outcome}/>
+        <Verdict official={official} outcome={outcome} on.retry={@said = ""}/>
       } else {
         <Composer official={official} talk={@talk} on.speak={speak(value)}/>
       }

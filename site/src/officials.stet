@@ -1,6 +1,7 @@
 // The town's officials, in the order that a visitor meets them.
 import ./encounter { Encounter }
 import ./script { Script }
+import ./sounds { Gift }
 import ./verse/clerk
 import ./verse/ferrywoman
 import ./verse/gatekeeper
@@ -37,3 +38,7 @@ const first_encounters: List<Encounter> = scripts.map(written => {
 pub fn Official.script(self) -> read Script { scripts[Int(self)] }
 
 pub fn Official.first_encounter(self) -> Encounter { first_encounters[Int(self)] }
+
+pub fn Official.gifts(self) -> List<Gift> { @script().sounds().map(sound => sound.gift) }
+
+pub fn Official.next(self) -> Official? { Official.all.get(Int(self) + 1) }

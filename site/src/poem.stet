@@ -1,10 +1,15 @@
 // Writes a conversation out as verse.
+import json { Json }
+
 import ./conversation { Conversation, Couplet, Outcome }
 import ./script { Exchange, Script }
 import ./sounds { Ending }
 
 pub type Speaker = visitor | official
 pub data Line { speaker: Speaker, text: Text }
+
+pub Speaker is Json
+pub Line is Json
 
 // Splits a line into its lead-up, its last word and the punctuation after that.
 pub fn Line.parts(self) -> (Text, Text, Text) {

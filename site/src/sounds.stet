@@ -1,5 +1,6 @@
 // The sounds that lines end on. Two words rhyme when the same sound is stored with both, however
 // they're spelled.
+import json { Json }
 
 // What an official parts with on running out of rhymes. A prize is what the visitor came for, and
 // any other gift just gets rid of them.
@@ -21,6 +22,8 @@ pub table Gift | is_prize: Bool | described: Str {
   dose         | false          | "a dose of pond tonic"
   mouse        | false          | "the Mayor’s chief aide"
 }
+
+pub Gift is Json
 
 // Every sound has a gift whose name is its rhyme of last resort, so no line can go unanswered.
 pub table Sound | gift: Gift {

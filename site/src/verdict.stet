@@ -2,7 +2,7 @@
 import ./conversation { Outcome }
 import ./officials { Official }
 
-pub view Verdict(official: Official, outcome: Outcome) {
+pub view Verdict(official: Official, outcome: Outcome, on.retry) {
   (headline, detail) = announce(outcome, official.title)
 
   <div
@@ -16,6 +16,13 @@ pub view Verdict(official: Official, outcome: Outcome) {
       <h2>{headline}</h2>
       <p>{detail}</p>
     </div>
+    if not outcome.is_win() {
+      <button class="primary" on.click={on.retry()}>"Try again"</button>
+    } else if official.next() is some(next) {
+      <a class="button primary" href="/meet/{next.name}">"On to the {next.title}"</a>
+    } else {
+      <a class="button primary" href="/">"Back to town"</a>
+    }
   </div>
 }
 

@@ -13,7 +13,7 @@ pub view Skyline(wall: Literal, roof: Literal) {
         if height > tower_height {
           <path d="M-4 1 L20 -46 L44 1Z" fill={roof}/>
           <circle cx="20" cy="20" r="11" fill={lamplight}/>
-          <path d="M20 13 v7 l5 3" stroke={roof} stroke-width="2"/>
+          <path d="M20 13 v7 l5 3" fill="none" stroke={roof} stroke-width="2"/>
         } else {
           <path d="M-4 1 L20 -22 L27 -15 v-7 h6 v13 L44 1Z" fill={roof}/>
           <rect x={8 + at % 2 * 17} y="9" width="7" height="10" rx="2" fill={lamplight}/>
@@ -28,7 +28,7 @@ pub view Skyline(wall: Literal, roof: Literal) {
 
 // The large steps wrap around, which scatters the stars without any need for chance.
 pub view Stars(count: Int, width: Int, height: Int) {
-  <g fill="#fbf2dc" stroke="none" opacity="0.7">
+  <g fill="#fbf2dc" stroke="none" opacity="0.45">
     for star in 1..=count {
       <circle cx={star * 373 % width} cy={star * star * 29 % height} r={0.8 + F64(star % 3) * 0.4}/>
     }

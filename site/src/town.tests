@@ -1,0 +1,82 @@
+import test_tabs { css, open_tab }
+
+import ./playing { enter, poem_endings, words_in }
+
+with test_tabs
+
+const cornered = ".door:has(.seal) h2"
+
+test "the whole town can be played through, from the gate to the lifting of the curse" {
+  set_time_limit(120s)
+  tab = open_tab("/")
+  expect tab.has_text(css(".welcome"), "is cursed") and tab.count(css(cornered)) == 0
+  tab.click("Face the Gatekeeper")
+  enter(tab, "tea quay knee three")
+  tab.click("On to the Ferrywoman")
+  enter(tab, "four snore pour shore")
+  tab.click("On to the Innkeeper")
+  enter(tab, "need plead bread said head")
+  tab.click("On to the Clerk")
+  tab.click("Say bow, to rhyme with crow")
+  enter(tab, "vow how allow")
+  tab.click("Say row, to rhyme with now")
+  tab.click("On to the Judge")
+  enter(tab, "news jail queues deduce tale")
+  tab.click("Say use, to rhyme with loose")
+  tab.click("On to the Mayor")
+  tab.click("Say house, to rhyme with cows")
+  enter(tab, "nose browse")
+  tab.click("Say close, to rhyme with prose")
+  enter(tab, "morose")
+  tab.click("Say bows, to rhyme with prose")
+  tab.click("Back to town")
+  expect tab.has_text(css(".welcome"), "The curse is lifted") and tab.count(css(cornered)) == 6
+}
+
+test "a booby prize is kept, but only a prize corners an official" {
+  tab = open_tab("/meet/gatekeeper")
+  enter(tab, "coat throat")
+  tab.visit("/meet/ferrywoman")
+  enter(tab, "four snore pour shore")
+  tab.visit("/")
+  expect words_in(tab, cornered) == "The Ferrywoman" and tab.is_visible("Face the Gatekeeper")
+  expect tab.count(css(".held")) == 2
+  expect tab.count(css(".held [data-gift=goat], .held [data-gift=oar]")) == 2
+}
+
+test "after a loss, the way on is to try again" {
+  tab = open_tab("/meet/gatekeeper")
+  enter(tab, "coat throat")
+  expect not tab.is_visible("On to the Ferrywoman")
+  tab.click("Try again")
+  expect poem_endings(tab) == "late gate" and tab.is_focused("Your ending")
+}
+
+test "a link to someone else's win shows their poem, and wins nothing" {
+  tab = open_tab("/meet/gatekeeper?said=tea.ee-quay.ee-knee.ee-three.ee")
+  expect tab.is_visible("Cornered!")
+  tab.visit("/")
+  expect tab.count(css(".held")) == 0
+}
+
+test "two tabs that play at once both keep what they win" {
+  (first, second) = (open_tab("/meet/gatekeeper"), open_tab("/meet/ferrywoman"))
+  for (at_gate, at_river) in [
+    ("tea", "four"), ("quay", "snore"), ("knee", "pour"), ("three", "shore"),
+  ] {
+    enter(first, at_gate)
+    enter(second, at_river)
+  }
+
+  first.visit("/")
+  expect words_in(first, cornered) == "The Gatekeeper The Ferrywoman"
+}
+
+test "saved winnings that can't be read don't stop the game" {
+  tab = open_tab("/meet/gatekeeper")
+  tab.store(:local, "winnings", "scribble")
+  tab.reload()
+  enter(tab, "tea quay knee three")
+  tab.visit("/")
+  expect words_in(tab, cornered) == "The Gatekeeper"
+}

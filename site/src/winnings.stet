@@ -1,0 +1,38 @@
+// The gifts that a player has been given, each with the latest poem that got it.
+import json { Json }
+
+import ./officials { Official }
+import ./poem { Line }
+import ./sounds { Gift }
+
+pub data Keepsake { gift: Gift, lines: List<Line> }
+pub type Winnings { keepsakes: List<Keepsake> = [] }
+
+pub Keepsake is Json
+pub Winnings is Json
+
+pub fn Winnings.new() -> Winnings { Winnings {} }
+
+pub fn Winnings.has(self, gift: Gift) -> Bool { @keepsakes.any(kept => kept.gift == gift) }
+
+pub fn Winnings.add(edit self, keepsake: Keepsake) {
+  // One gift is gained, and none is lost.
+  claim every gift: Gift { @has(gift) == (gift == keepsake.gift or old @has(gift)) }
+
+  @keepsakes.retain(kept => kept.gift != keepsake.gift)
+  @keepsakes.push(keepsake)
+}
+
+pub fn Winnings.poem_for(self, gift: Gift) -> List<Line>? {
+  @keepsakes.first_where(kept => kept.gift == gift)?.lines
+}
+
+pub fn Winnings.count(self) -> Int { Gift.all.count(gift => @has(gift)) }
+
+pub fn Winnings.has_cornered(self, official: Official) -> Bool {
+  official.gifts().any(gift => gift.is_prize and @has(gift))
+}
+
+pub fn Winnings.next_official(self) -> Official? {
+  Official.all.first_where(official => not @has_cornered(official))
+}
