@@ -1,6 +1,4 @@
 // Cornered by a Rhyme. This is the frame that every screen is drawn in.
-import calls { CallError }
-
 import ./meeting
 import ./town
 
@@ -13,7 +11,7 @@ pub view Frame(children: view()) {
   </div>
 }
 
-view Lost(error: CallError) at else in Frame {
+view Lost() at else in Frame {
   <title>"Lost · Cornered by a Rhyme"</title>
   <main class="notice paper">
     <h1>"No such street"</h1>

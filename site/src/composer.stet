@@ -6,6 +6,11 @@ import ./poem
 import ./sounds { Ending }
 import ./typing
 
+// On a phone, taking the focus would cover the words with a keyboard.
+pub fn focus_field() {
+  if not Window.matches_media("(pointer: coarse)") { Window.focus("ending") }
+}
+
 pub view Composer(official: Official, talk: Conversation, on.speak: Ending) {
   var typed = ""
   var complaint = ""
@@ -46,7 +51,7 @@ pub view Composer(official: Official, talk: Conversation, on.speak: Ending) {
               type="button"
               class="small"
               on.click={
-                Window.focus("ending")
+                focus_field()
                 on.speak(way)
               }
             >
@@ -70,8 +75,7 @@ pub view Composer(official: Official, talk: Conversation, on.speak: Ending) {
         maxlength="24"
         value={edit @typed}
         on.input={@complaint = ""}
-        // On a phone, taking the focus would cover the words with a keyboard.
-        on.mount={if not Window.matches_media("(pointer: coarse)") { Window.focus("ending") }}
+        on.mount={focus_field()}
       />
       <button class="primary">"Say it"</button>
     </div>

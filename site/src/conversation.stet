@@ -3,7 +3,7 @@ import ./board { Position }
 import ./encounter { Encounter }
 import ./foresight { Search, is_beaten, is_safe }
 import ./reply { stubbornest }
-import ./sounds { Ending, Gift }
+import ./sounds { Ending, Gift, Sound }
 
 pub data Couplet { plea: Ending, reply: Ending }
 pub type Outcome = gave(Gift) | out_of_breath | out_of_words
@@ -39,19 +39,26 @@ pub fn Conversation.new(encounter: Encounter) -> Conversation {
 
 pub fn Conversation.breath_left(self) -> Size { @encounter.breath - @couplets.size }
 
+pub spec fn spoken(couplets: [Couplet]) -> [Text] {
+  couplets.flat_map(couplet => [couplet.plea.word, couplet.reply.word])
+}
+
 pub fn Conversation.position(self) -> Position {
+  claim result.spent == spoken(@couplets)
   claim every word: Text {
     result.spent.has(word) == any couplet in @couplets { couplet.ends_on(word) }
   }
 
   Position {
     spent: @couplets.flat_map(couplet => [couplet.plea.word, couplet.reply.word]),
-    barred: if @couplets.last() is some(last) {
-      @encounter.board.barred_after(last.plea)
-    } else {
-      none
-    },
+    barred: @barred(),
   }
+}
+
+// The sound that the next couplet may not use, if there is one.
+pub fn Conversation.barred(self) -> Sound? {
+  last = try @couplets.last()
+  @encounter.board.barred_after(last.plea)
 }
 
 pub fn Conversation.pleas(self) -> List<Ending> { @couplets.map(couplet => couplet.plea) }
@@ -60,6 +67,13 @@ pub fn Conversation.open_pleas(self) -> List<Ending> { @encounter.board.open_ple
 
 // This is none for as long as the conversation goes on.
 pub fn Conversation.outcome(self) -> Outcome? {
+  // A visitor who has a word that they may say is never told that they have none.
+  claim if result == :out_of_words {
+    every plea in @encounter.board.pleas {
+      spoken(@couplets).has(plea.word) or @barred() == plea.sound
+    }
+  }
+
   if @couplets.last() is some(last) and last.gives_way() { return :gave(last.plea.sound.gift) }
   if @breath_left() == 0 { return :out_of_breath }
   if @open_pleas().is_empty() { return :out_of_words }
@@ -69,7 +83,7 @@ pub fn Conversation.outcome(self) -> Outcome? {
 // Speaks a plea, and has the official answer it. Returns false if it can't be said now.
 pub fn Conversation.speak(edit self, plea: Ending) -> Bool {
   spec board = old @encounter.board
-  spec spent = old @position().spent
+  spec spent = spoken(old @couplets)
   claim result == old (@outcome() is none and @open_pleas().has(plea))
   claim @encounter == old @encounter
   claim if not result { @couplets == old @couplets }

@@ -15,13 +15,6 @@
 .manuscript h1 { margin: 0; font-size: 1.9rem; line-height: 1.15 }
 .predicament { margin: 0.2rem 0 0; font-style: italic; color: var(--faded); text-wrap: balance }
 
-footer { display: flex; flex-wrap: wrap; align-items: center; gap: 0.2rem; margin-top: auto; padding-top: 0.8rem }
-
-.breath { display: flex; align-items: center; gap: 2px; margin: 0 auto 0 0; font-weight: 700; color: var(--visitor) }
-.breath span { margin-left: 0.3rem }
-.puff { width: 1.3rem; fill: #9fdcd8; stroke: var(--visitor); stroke-width: 1.8; transition: 0.4s }
-.puff.gone { fill: transparent; opacity: 0.35; stroke-dasharray: 3 }
-
 @media (max-width: 1000px) {
   .meeting { display: flex; flex-direction: column; max-width: 42rem; padding-inline: 0.5rem }
 }

@@ -1,9 +1,8 @@
 // The screen where a conversation is played. Its whole state is in the address, so a reload keeps
 // it and a link shares it.
-import icons { Icon }
-
 import ./app { Frame }
-import ./composer { Composer }
+import ./composer { Composer, focus_field }
+import ./controls { Controls }
 import ./manuscript { Verses }
 import ./officials { Official }
 import ./poem
@@ -16,7 +15,8 @@ import ./verdict { Verdict }
 import ./winnings { Keepsake }
 
 view Meeting(official: Official, edit said: Text = "") at "/meet/{official}" in Frame {
-  live talk = transcript.replay(official.first_encounter(), @said)
+  live encounter = official.first_encounter()
+  live talk = transcript.replay(@encounter, @said)
   live lines = poem.compose(official.script(), @talk)
 
   fn speak(plea: Ending) {
@@ -47,30 +47,18 @@ view Meeting(official: Official, edit said: Text = "") at "/meet/{official}" in 
       } else {
         <Composer official={official} talk={@talk} on.speak={speak(value)}/>
       }
-      <footer>
-        <Breath left={@talk.breath_left()} total={@talk.encounter.breath}/>
-        <button class="ghost small" disabled={@talk.couplets.is_empty()} on.click={take_back()}>
-          <Icon name={icons.undo_2}/>"Take it back"
-        </button>
-        <button class="ghost small" disabled={@talk.couplets.is_empty()} on.click={@said = ""}>
-          <Icon name={icons.rotate_ccw}/>"Start over"
-        </button>
-      </footer>
+      <Controls talk={@talk} on.take_back={take_back()} on.start_over={@said = ""}/>
     </section>
     <div class="wings">
-      <RhymeBook official={official} talk={@talk} on.speak={speak(value)}/>
+      <RhymeBook
+        official={official}
+        talk={@talk}
+        on.speak={
+          focus_field()
+          speak(value)
+        }
+      />
       <p class="lesson">{official.script().lesson}</p>
     </div>
   </main>
-}
-
-view Breath(left: Int, total: Int) {
-  <p class="breath">
-    for puff in 0..total {
-      <svg class="puff" class.gone={puff >= left} viewBox="0 0 26 20" aria-hidden="true">
-        <path d="M7 18a5.5 5.5 0 0 1-.5-11 6.5 6.5 0 0 1 12.5 0 5.5 5.5 0 0 1 0 11z"/>
-      </svg>
-    }
-    <span>"{left.with_noun("breath", "breaths")} left"</span>
-  </p>
 }

@@ -30,14 +30,12 @@ const scripts: List<Script> = [
   mayor.verse,
 ]
 
-// These are solved as the page is built, so a deal that couldn't be won would stop the build.
-const first_encounters: List<Encounter> = scripts.map(written => {
-  Encounter.on(written.board(written.first_deal), most_breath) else panic("a deal can't be won")
-})
-
 pub fn Official.script(self) -> read Script { scripts[Int(self)] }
 
-pub fn Official.first_encounter(self) -> Encounter { first_encounters[Int(self)] }
+pub fn Official.first_encounter(self) -> Encounter {
+  board = @script().board(@script().first_deal)
+  Encounter.on(board, most_breath) else panic("a first deal can't be won")
+}
 
 pub fn Official.gifts(self) -> List<Gift> { @script().sounds().map(sound => sound.gift) }
 

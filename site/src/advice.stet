@@ -1,0 +1,60 @@
+// Hints, and the proof that following them wins.
+import ./conversation { Conversation, spoken }
+import ./encounter { Encounter }
+import ./foresight { Search, is_winnable, is_winning }
+import ./sounds { Ending }
+
+pub type Advice = end_on(Ending) | take_back(couplets: Int)
+
+// Names a word that's sure to win, or else how far to go back before there is one.
+pub fn advise(talk: Conversation) -> Advice {
+  claim (result is :end_on(_)) == can_still_win(talk)
+  claim if result is :end_on(plea) { is_sure(talk, plea) }
+
+  if winning_plea(talk) is some(plea) { return :end_on(plea) }
+  var earlier = copy talk
+  while not earlier.couplets.is_empty() {
+    earlier.take_back()
+    if winning_plea(earlier) is not none { break }
+  }
+
+  :take_back(talk.couplets.size - earlier.couplets.size)
+}
+
+pub spec fn can_still_win(talk: Conversation) -> Bool {
+  is_winnable(talk.encounter.board, spoken(talk.couplets), talk.barred(), talk.breath_left())
+}
+
+pub spec fn is_sure(talk: Conversation, plea: Ending) -> Bool {
+  talk.encounter.board.pleas.has(plea)
+    and not spoken(talk.couplets).has(plea.word)
+    and talk.barred() != plea.sound
+    and is_winning(talk.encounter.board, spoken(talk.couplets), plea, talk.breath_left() - 1)
+}
+
+fn winning_plea(talk: Conversation) -> Ending? {
+  claim (result is not none) == can_still_win(talk)
+  claim if result is some(plea) { is_sure(talk, plea) }
+
+  if talk.breath_left() == 0 { return none }
+  var search = Search(talk.encounter.board)
+  search.winning_plea(talk.position(), talk.breath_left() - 1)
+}
+
+// No player is ever set a hopeless task. This plays any encounter through the real conversation,
+// so it doesn't take the search's word for what a win is.
+pub fn hints_win_a_prize(encounter: Encounter) -> Bool {
+  claim result
+
+  var talk = Conversation(encounter)
+  loop {
+    invariant talk.couplets.all(couplet => not couplet.gives_way())
+    invariant can_still_win(talk)
+
+    :end_on(plea) = advise(talk) else return false
+    if not talk.speak(plea) { return false }
+    prove talk.couplets.last() is some(last)
+      and if last.gives_way() { plea.sound.gift.is_prize } else { can_still_win(talk) }
+    if talk.outcome() is some(outcome) { return outcome.is_win() }
+  }
+}

@@ -1,0 +1,29 @@
+import test_tabs { open_tab }
+
+import ./playing { enter, words_in }
+
+with test_tabs
+
+test "a hint names a word and its sound, and goes once the turn is over" {
+  tab = open_tab("/meet/clerk")
+  tab.click("Hint")
+  expect words_in(tab, ".hint") == "Your muse whispers: try BOW, to rhyme with CROW."
+  expect words_in(tab, ".breath") == "5 breaths left"
+  tab.click("Say bow, to rhyme with crow")
+  expect words_in(tab, ".hint") == "" and tab.is_focused("Your ending")
+}
+
+test "after a mistake, the hint says how far to go back" {
+  tab = open_tab("/meet/innkeeper")
+  enter(tab, "need head plead")
+  for distance in ["2 couplets", "1 couplet"] {
+    tab.click("Hint")
+    expect words_in(tab, ".hint")
+      == "Your muse sighs: you can’t win from here. Take back {distance}."
+    tab.click("Take it back")
+    expect tab.is_focused("Your ending")
+  }
+
+  tab.click("Hint")
+  expect words_in(tab, ".hint") == "Your muse whispers: try PLEAD, to rhyme with SWEDE."
+}
