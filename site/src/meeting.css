@@ -9,6 +9,8 @@
 
 .wings { grid-area: wings }
 .lesson { margin: 0.8rem 0.5rem 0; line-height: 1.4; color: var(--moonlight) }
+.deals { display: flex; gap: 1.5rem; margin: 0.5rem 0.5rem 0 }
+.deals > * { display: inline-flex; align-items: center; gap: 0.4rem; color: var(--gold) }
 
 .manuscript { grid-area: poem; display: flex; flex-direction: column }
 .manuscript header { margin-bottom: 1rem; padding-bottom: 0.7rem; border-bottom: 3px double var(--rule); text-align: center }

@@ -1,11 +1,15 @@
 // The screen where a conversation is played. Its whole state is in the address, so a reload keeps
 // it and a link shares it.
+import icons { Icon }
+import router
+
 import ./app { Frame }
 import ./composer { Composer, focus_field }
 import ./controls { Controls }
 import ./manuscript { Verses }
 import ./officials { Official }
 import ./poem
+import ./rematch
 import ./rhyme_book { RhymeBook }
 import ./satchel
 import ./sounds { Ending }
@@ -14,8 +18,15 @@ import ./transcript
 import ./verdict { Verdict }
 import ./winnings { Keepsake }
 
-view Meeting(official: Official, edit said: Text = "") at "/meet/{official}" in Frame {
-  live encounter = official.first_encounter()
+const rematch_count = 99_999
+
+view Meeting(official: Official, deal: Int?, edit said: Text = "") at "/meet/{official}" in Frame {
+  live encounter = if deal is some(number) {
+    rematch.numbered(official, number)
+  } else {
+    official.first_encounter()
+  }
+
   live talk = transcript.replay(@encounter, @said)
   live lines = poem.compose(official.script(), @talk)
 
@@ -35,7 +46,9 @@ view Meeting(official: Official, edit said: Text = "") at "/meet/{official}" in 
     <Stage official={official} talk={@talk}/>
     <section class="paper manuscript" aria-label="The poem">
       <header>
-        <p class="eyebrow">{official.place}</p>
+        <p class="eyebrow">
+          {official.place} if deal is some(number) { " · Rematch {number}" }
+        </p>
         <h1>"The {official.title}"</h1>
         <p class="predicament">{official.script().predicament}</p>
       </header>
@@ -58,7 +71,30 @@ view Meeting(official: Official, edit said: Text = "") at "/meet/{official}" in 
           speak(value)
         }
       />
-      <p class="lesson">{official.script().lesson}</p>
+      <Lesson official={official} is_rematch={deal is not none}/>
     </div>
   </main>
+}
+
+view Lesson(official: Official, is_rematch: Bool) {
+  fn deal_again() {
+    number = 1 + Random.below(rematch_count)
+    router.push("/meet/{official.name}?deal={number}")
+    focus_field()
+  }
+
+  <p class="lesson">
+    if is_rematch {
+      "The words have been dealt afresh, and you have just enough breath to win. "
+      if official.script().bars_repeats { "You still can’t use the same sound twice running." }
+    } else {
+      {official.script().lesson}
+    }
+  </p>
+  <div class="deals">
+    <button class="link" on.click={deal_again()}>
+      <Icon name={icons.shuffle}/>"Deal new words"
+    </button>
+    if is_rematch { <a href="/meet/{official.name}">"Back to the first deal"</a> }
+  </div>
 }

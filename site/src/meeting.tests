@@ -56,3 +56,23 @@ test "a couplet can be taken back, even after the end" {
   tab.click("Start over")
   expect poem_endings(tab) == "late gate" and tab.value("Your ending") == ""
 }
+
+test "new words start a new conversation, which survives a reload" {
+  tab = open_tab("/meet/gatekeeper")
+  first_deal = words_in(tab, ".tile")
+  enter(tab, "tea")
+  tab.click("Deal new words")
+  expect words_in(tab, ".tile") != first_deal and poem_endings(tab) == "late gate"
+
+  enter(tab, tab.texts(css(".like-key .tile:enabled"))[0])
+  (dealt, endings) = (words_in(tab, ".tile"), poem_endings(tab))
+  tab.reload()
+  expect words_in(tab, ".tile") == dealt and poem_endings(tab) == endings
+  expect tab.count(css(".verses li")) == 4
+
+  tab.back()
+  expect words_in(tab, ".tile") == first_deal and poem_endings(tab) == "late gate tea fee"
+  tab.forward()
+  tab.click("Back to the first deal")
+  expect words_in(tab, ".tile") == first_deal and poem_endings(tab) == "late gate"
+}

@@ -49,6 +49,17 @@ pub fn Script.endings(self, words: [Text]) -> List<Ending> {
   endings
 }
 
+pub fn Script.words(self) -> List<Text> {
+  var words = List<Text>()
+  for family in @families {
+    for rhyme in family.rhymes {
+      if not words.has(rhyme.word) { words.push(rhyme.word) }
+    }
+  }
+
+  words
+}
+
 pub fn Script.sounds(self) -> List<Sound> { @families.map(family => family.sound) }
 
 pub fn Script.family(self, sound: Sound) -> read Family {

@@ -1,0 +1,62 @@
+// Deals an official's words afresh. Chance only proposes the deals: each has to pass
+// `Encounter.on`, which refuses any that can't be won.
+import random
+
+import ./conversation { Conversation }
+import ./encounter { Encounter }
+import ./officials { Official, most_breath }
+import ./script { Deal, Script }
+
+// These keep the page from stalling while it searches. After its fussy tries, the dealer settles
+// for an obvious deal, and after all of them, for the official's first one.
+const most_words = 16
+const fussy_tries = 30
+const most_tries = 500
+
+const least_breath = 4
+
+// The same number always gives the same encounter, so a rematch can be reloaded or shared.
+pub fn numbered(official: Official, number: Int) -> Encounter {
+  var rng = random.new(number)
+  var fallback: Encounter? = none
+  for tries in 0..most_tries {
+    if tries >= fussy_tries and fallback is not none { break }
+    encounter = propose(official.script(), edit rng) else continue
+    if not is_obvious(encounter) { return encounter }
+    fallback = encounter
+  }
+
+  fallback else official.first_encounter()
+}
+
+fn propose(script: Script, edit rng: random.Rng) -> Encounter? {
+  board = script.board(shuffled_deal(script, edit rng))
+  is_guarded = script.sounds().all(sound => board.evasions.any(evasion => evasion.sound == sound))
+  if not is_guarded { return none }
+  encounter = try Encounter.on(board, most_breath)
+  if encounter.breath >= least_breath { encounter } else { none }
+}
+
+fn shuffled_deal(script: Script, edit rng: random.Rng) -> Deal {
+  var deal = Deal {}
+  for word in rng.sample(script.words(), most_words) {
+    match rng.below(8) {
+      0..=2 => deal.visitor.push(word)
+      3..=5 => deal.shared.push(word)
+      else => deal.official.push(word)
+    }
+  }
+
+  deal
+}
+
+// Whether it's won by going straight for a prize, and taking the shared words first.
+fn is_obvious(encounter: Encounter) -> Bool {
+  var talk = Conversation(encounter)
+  loop {
+    if talk.outcome() is some(outcome) { return outcome.is_win() }
+    greediest = talk.open_pleas()
+      .max_by(plea => (plea.sound.gift.is_prize, encounter.board.evasions.has(plea)))
+    _ = talk.speak(greediest else panic("a conversation that goes on has a word left to say"))
+  }
+}
