@@ -37,6 +37,7 @@ html, body { background: var(--night) }
 .frame .paper :focus-visible { outline-color: var(--visitor) }
 
 .masthead { display: flex; align-items: center; gap: 1rem; max-width: 80rem; margin: 0 auto; padding: 0.7rem 1.25rem }
+.masthead nav { display: flex; gap: 1.2rem; white-space: nowrap }
 .masthead a { color: var(--moonlight); text-decoration: none }
 .masthead a:hover { text-decoration: underline }
 .masthead .wordmark { margin-right: auto; font-size: 1.25rem; font-style: italic; font-weight: 700; color: var(--gold) }
@@ -48,6 +49,8 @@ html, body { background: var(--night) }
   box-shadow: inset 0 0 3rem #c9a55c38, 0 0.4rem 1.5rem #0006;
   color: var(--ink);
 }
+
+.toast { background: var(--paper); color: var(--ink) }
 
 .eyebrow { margin: 0; font: 700 0.7rem var(--font-label); letter-spacing: 0.12em; text-transform: uppercase; color: var(--official) }
 

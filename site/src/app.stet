@@ -1,13 +1,25 @@
 // Cornered by a Rhyme. This is the frame that every screen is drawn in.
+import widgets/toasts
+import widgets/tooltips
+
+import ./anthology
 import ./meeting
+import ./satchel
+import ./sounds { Gift }
 import ./town
 
 pub view Frame(children: view()) {
   <div class="frame light">
     <header class="masthead">
       <a class="wordmark" href="/">"Cornered by a Rhyme"</a>
+      <nav>
+        <a class="wide-only" href="/">"Town"</a>
+        <a href="/anthology">"Anthology {satchel.contents.count()}/{Gift.all.size}"</a>
+      </nav>
     </header>
     children()
+    <toasts.ToastList/>
+    <tooltips.Tooltips/>
   </div>
 }
 

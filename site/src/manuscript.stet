@@ -1,4 +1,8 @@
-// Draws lines of verse.
+// Draws lines of verse, and copies them.
+import browser
+import icons { Icon }
+import widgets/toasts
+
 import ./poem { Line }
 
 pub view Verses(lines: [Line], title: Str, is_finished: Bool) {
@@ -18,4 +22,25 @@ pub view Verse(line: Line, title: Str) {
   <span class="verse by-{line.speaker.name}">
     {lead}<span class="ending"><b>{word}</b>{tail}</span>
   </span>
+}
+
+pub view CopyButton(heading: Str, lines: [Line], title: Str) {
+  <button
+    class="ghost icon"
+    aria-label="Copy the poem"
+    data-tip="Copy the poem"
+    on.click={copy_poem(poem.as_text(heading, lines, title))}
+  >
+    <Icon name={icons.clipboard}/>
+  </button>
+}
+
+action copy_poem(text: Text) {
+  restart if running
+
+  if await Clipboard.write(text) {
+    toasts.show("The poem is on your clipboard.", kind: :success)
+  } else {
+    toasts.show("This browser wouldn’t copy the poem.", kind: :error)
+  }
 }

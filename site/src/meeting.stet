@@ -56,7 +56,7 @@ view Meeting(official: Official, deal: Int?, edit said: Text = "") at "/meet/{of
         <Verses lines={@lines} title={official.title} is_finished={@talk.outcome() is not none}/>
       </div>
       if @talk.outcome() is some(outcome) {
-        <Verdict official={official} outcome={outcome} on.retry={@said = ""}/>
+        <Verdict official={official} outcome={outcome} lines={@lines} on.retry={@said = ""}/>
       } else {
         <Composer official={official} talk={@talk} on.speak={speak(value)}/>
       }

@@ -62,3 +62,15 @@ fn closing(script: Script, talk: Conversation) -> Exchange {
     script.dismissal
   }
 }
+
+pub fn heading(title: Str, outcome: Outcome) -> Text {
+  got = if outcome is :gave(gift) { gift.described } else { "nothing at all" }
+  "How I got {got} from the {title}"
+}
+
+pub fn as_text(heading: Str, lines: [Line], title: Str) -> Text {
+  spoken = lines.map(line => "{if line.speaker == :visitor { "Me" } else { title }}: {line.text}")
+  var text = "{heading}"
+  for couplet in spoken.chunks(2) { text.add("\n\n{couplet.join("\n")}") }
+  text
+}

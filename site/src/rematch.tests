@@ -1,4 +1,5 @@
 import ./advice { hints_win_a_prize }
+import ./board { Board }
 
 test "a rematch is a new encounter, which the hints can win" {
   set_time_limit(120s)
@@ -19,4 +20,12 @@ test "any number deals the same rematch each time" {
 
 test "of the first encounters, only the gatekeeper's falls to the obvious plan" {
   expect Official.all.filter(official => is_obvious(official.first_encounter())) == [:gatekeeper]
+}
+
+test "the ride, which is out of reach at first, can be won in a rematch" {
+  expect [1, 2, 3, 4, 5].any(number => {
+    encounter = numbered(:ferrywoman, number)
+    pleas = encounter.board.pleas.filter(plea => plea.sound == :ide)
+    Encounter.on(Board { ..encounter.board, pleas }, encounter.breath) is not none
+  })
 }

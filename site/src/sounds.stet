@@ -12,15 +12,15 @@ pub table Gift | is_prize: Bool | described: Str {
   eel          | false          | "an affectionate eel"
   bed          | true           | "a bed for the night"
   swede        | false          | "a prize-winning swede"
-  now          | true           | "an appointment, right now"
+  now          | true           | "an instant appointment"
   crow         | false          | "a crow with a grievance"
-  loose        | true           | "your liberty"
-  shoes        | false          | "the Judge’s warm shoes"
+  loose        | true           | "a grudging pardon"
+  shoes        | false          | "a pair of warm shoes"
   snail        | false          | "a snail-at-law"
   prose        | true           | "plain speech for the whole town"
   cows         | false          | "both municipal cows"
   dose         | false          | "a dose of pond tonic"
-  mouse        | false          | "the Mayor’s chief aide"
+  mouse        | false          | "a very senior mouse"
 }
 
 pub Gift is Json

@@ -1,8 +1,10 @@
 // Says how a conversation ended.
 import ./conversation { Outcome }
+import ./manuscript { CopyButton }
 import ./officials { Official }
+import ./poem { Line }
 
-pub view Verdict(official: Official, outcome: Outcome, on.retry) {
+pub view Verdict(official: Official, outcome: Outcome, lines: [Line], on.retry) {
   (headline, detail) = announce(outcome, official.title)
 
   <div
@@ -23,6 +25,11 @@ pub view Verdict(official: Official, outcome: Outcome, on.retry) {
     } else {
       <a class="button primary" href="/">"Back to town"</a>
     }
+    <CopyButton
+      heading={poem.heading(official.title, outcome)}
+      lines={lines}
+      title={official.title}
+    />
   </div>
 }
 

@@ -1,0 +1,54 @@
+// The screen that shows every gift, and the poems that got them.
+import ./app { Frame }
+import ./art/gifts { GiftIcon }
+import ./manuscript { CopyButton, Verses }
+import ./officials { Official }
+import ./poem { Line }
+import ./satchel
+import ./sounds { Gift }
+import ./town { Trophy }
+
+view Anthology() at "/anthology" in Frame {
+  <title>"Anthology · Cornered by a Rhyme"</title>
+  <main class="anthology">
+    <h1>"Your Collected Works"</h1>
+    <p class="tally">
+      "You have {satchel.contents.count()} of the town’s {Gift.all.size} gifts. "
+      "Booby prizes count, and a gift that’s out of reach may need new words to be dealt."
+    </p>
+    <div class="cabinet">
+      for gift in Gift.all { <Trophy gift={gift}/> }
+    </div>
+    if satchel.contents.count() == 0 {
+      <div class="notice paper">
+        <p>
+          "There is nothing in here but a very blank page."
+          <br/>
+          "Go and put an official or two in a rage."
+        </p>
+        <a class="button primary" href="/meet/gatekeeper">"Face the Gatekeeper"</a>
+      </div>
+    }
+    <div class="pages">
+      for official in Official.all {
+        for gift in official.gifts() {
+          lines = satchel.contents.poem_for(gift) else continue
+          <Leaf official={official} gift={gift} lines={lines}/>
+        }
+      }
+    </div>
+  </main>
+}
+
+view Leaf(official: Official, gift: Gift, lines: [Line]) {
+  heading = poem.heading(official.title, :gave(gift))
+
+  <article class="paper">
+    <header>
+      <GiftIcon gift={gift}/>
+      <h2>{heading}</h2>
+      <CopyButton heading={heading} lines={lines} title={official.title}/>
+    </header>
+    <Verses lines={lines} title={official.title} is_finished={true}/>
+  </article>
+}

@@ -1,0 +1,55 @@
+import test_tabs { css, open_tab }
+
+import ./playing { enter, poem_endings }
+
+with test_tabs
+
+test "the anthology starts out empty, and a lost conversation leaves it so" {
+  tab = open_tab("/anthology")
+  tab.click("Face the Gatekeeper")
+  enter(tab, "knee three quay coat")
+  tab.click("Anthology 0/16")
+  expect tab.count(css("article")) == 0
+    and tab.has_text(css(".tally"), "You have 0 of the town’s 16 gifts.")
+}
+
+test "a gift counts once, and keeps its latest poem" {
+  tab = open_tab("/meet/gatekeeper")
+  for words in ["coat throat", "tea quay knee three", "brie coat throat"] {
+    enter(tab, words)
+    tab.click("Start over")
+  }
+
+  tab.click("Anthology 2/16")
+  tab.reload()
+  expect tab.texts(css("h2")) == [
+    "How I got the key to the town from the Gatekeeper",
+    "How I got Susan the goat from the Gatekeeper",
+  ]
+  expect poem_endings(tab)
+    == "late gate tea fee quay brie knee decree three key twice mice "
+      + "late gate brie tea coat moat throat goat hat that"
+}
+
+test "a finished poem can be copied, there and then or from the anthology" {
+  tab = open_tab("/meet/gatekeeper")
+  enter(tab, "coat throat")
+  if each(false, true) { tab.click("Anthology 1/16") }
+  tab.click("Copy the poem")
+  expect tab.is_visible("The poem is on your clipboard.")
+  expect tab.copied() == """
+    How I got Susan the goat from the Gatekeeper
+
+    Gatekeeper: Who goes there? Go away. It is dreadfully late.
+    Me: I have come for the thing that will open this gate.
+
+    Me: It is starting to sleet, and I haven’t a coat.
+    Gatekeeper: The last fellow who asked is still down in the moat.
+
+    Me: I have stood here so long I’ve a frog in my throat.
+    Gatekeeper: You have beaten me, stranger. Here. Take it. My goat.
+
+    Me: But the gate is still locked! And it’s eating my hat!
+    Gatekeeper: She’s called Susan. No refunds. And that, friend, is that.
+    """
+}
