@@ -36,11 +36,24 @@ html, body { background: var(--night) }
 .frame :focus-visible { outline: 3px solid var(--gold); outline-offset: 2px }
 .frame .paper :focus-visible { outline-color: var(--visitor) }
 
-.masthead { display: flex; align-items: center; gap: 1rem; max-width: 80rem; margin: 0 auto; padding: 0.7rem 1.25rem }
+.masthead {
+  display: flex;
+  align-items: center;
+  gap: 1rem;
+  max-width: 80rem;
+  margin: 0 auto;
+  padding: 0.7rem 1.25rem;
+}
 .masthead nav { display: flex; gap: 1.2rem; white-space: nowrap }
 .masthead a { color: var(--moonlight); text-decoration: none }
 .masthead a:hover { text-decoration: underline }
-.masthead .wordmark { margin-right: auto; font-size: 1.25rem; font-style: italic; font-weight: 700; color: var(--gold) }
+.masthead .wordmark {
+  margin-right: auto;
+  font-size: 1.25rem;
+  font-style: italic;
+  font-weight: 700;
+  color: var(--gold);
+}
 
 .paper {
   padding: 1.25rem 1.5rem;
@@ -50,17 +63,38 @@ html, body { background: var(--night) }
   color: var(--ink);
 }
 
+.paper .ghost:enabled:hover { background: #2b213814 }
 .toast { background: var(--paper); color: var(--ink) }
 
-.eyebrow { margin: 0; font: 700 0.7rem var(--font-label); letter-spacing: 0.12em; text-transform: uppercase; color: var(--official) }
+.eyebrow {
+  margin: 0;
+  font: 700 0.7rem var(--font-label);
+  letter-spacing: 0.12em;
+  text-transform: uppercase;
+  color: var(--official);
+}
 
 /* Every picture is flat color inside an ink line. */
-.drawing { display: block; fill: none; stroke: var(--ink); stroke-width: 3; stroke-linecap: round; stroke-linejoin: round }
+.drawing {
+  display: block;
+  fill: none;
+  stroke: var(--ink);
+  stroke-width: 3;
+  stroke-linecap: round;
+  stroke-linejoin: round;
+}
 .drawing text { stroke: none }
 .gift { flex: none; width: var(--gift-size, 2.4rem) }
 .after-pause { transition: opacity 0.2s var(--pause) }
 
-.notice { display: grid; justify-items: center; gap: 1rem; max-width: 34rem; margin: 3rem auto; text-align: center }
+.notice {
+  display: grid;
+  justify-items: center;
+  gap: 1rem;
+  max-width: 34rem;
+  margin: 3rem auto;
+  text-align: center;
+}
 
 @keyframes appear { from { opacity: 0 } }
 @keyframes drop { from { opacity: 0; translate: 0 -1.1em } }

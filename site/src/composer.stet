@@ -47,14 +47,7 @@ pub view Composer(official: Official, talk: Conversation, on.speak: Ending) {
         <div class="draft">
           <Verse line={poem.plea_line(official.script(), way)} title={official.title}/>
           if @ways.size > 1 {
-            <button
-              type="button"
-              class="small"
-              on.click={
-                focus_field()
-                on.speak(way)
-              }
-            >
+            <button type="button" class="small" on.click={on.speak(way)}>
               "Rhyme it with {way.sound.label()}"
             </button>
           }
@@ -68,7 +61,7 @@ pub view Composer(official: Official, talk: Conversation, on.speak: Ending) {
       <input
         id="ending"
         aria-label="Your ending"
-        placeholder="Type your last word"
+        placeholder="Type one of your words"
         autocomplete="off"
         autocapitalize="none"
         spellcheck="false"

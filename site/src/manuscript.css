@@ -24,7 +24,7 @@
   color: var(--voice);
 }
 
-.verse { font-size: 1.1rem; line-height: 1.45 }
+.verse { font-size: 1.1rem; line-height: 1.45; text-wrap: balance }
 .ending { white-space: nowrap }
 .ending b {
   display: inline-block;
@@ -33,6 +33,12 @@
 }
 
 @media (max-width: 560px) {
-  .speaker { overflow: hidden; align-self: stretch; width: 3px; padding: 0; background: var(--voice) }
+  .speaker {
+    overflow: hidden;
+    align-self: stretch;
+    width: 3px;
+    padding: 0;
+    background: var(--voice);
+  }
   .verse { font-size: 1rem; line-height: 1.35 }
 }

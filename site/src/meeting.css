@@ -12,11 +12,35 @@
 .deals { display: flex; gap: 1.5rem; margin: 0.5rem 0.5rem 0 }
 .deals > * { display: inline-flex; align-items: center; gap: 0.4rem; color: var(--gold) }
 
-.manuscript { grid-area: poem; display: flex; flex-direction: column }
-.manuscript header { margin-bottom: 1rem; padding-bottom: 0.7rem; border-bottom: 3px double var(--rule); text-align: center }
+/* The paper starts at its full length, so that its buttons stay put as the poem grows. */
+.manuscript {
+  grid-area: poem;
+  display: flex;
+  flex-direction: column;
+  align-self: start;
+  min-height: min(100dvh - 4.5rem, 47rem);
+}
+.manuscript header {
+  margin-bottom: 1rem;
+  padding-bottom: 0.7rem;
+  border-bottom: 3px double var(--rule);
+  text-align: center;
+}
 .manuscript h1 { margin: 0; font-size: 1.9rem; line-height: 1.15 }
 .predicament { margin: 0.2rem 0 0; font-style: italic; color: var(--faded); text-wrap: balance }
 
 @media (max-width: 1000px) {
   .meeting { display: flex; flex-direction: column; max-width: 42rem; padding-inline: 0.5rem }
+
+  /* Only the latest lines show until the end, so that the words below don't move under a finger. */
+  .ongoing {
+    height: 6.6rem;
+    overflow-y: auto;
+    padding-top: 0.5rem;
+    mask: linear-gradient(transparent, #000 0.5rem);
+  }
+  .manuscript { align-self: stretch; min-height: 0; padding-block: 0.6rem }
+  .manuscript header { margin-bottom: 0.2rem; padding-bottom: 0.4rem }
+  .manuscript h1 { font-size: 1.3rem }
+  .predicament { margin: 0; font-size: 0.92rem; line-height: 1.25 }
 }

@@ -33,6 +33,7 @@ view Meeting(official: Official, deal: Int?, edit said: Text = "") at "/meet/{of
   fn speak(plea: Ending) {
     @said = transcript.write(@talk.pleas() + [plea])
     if @talk.outcome() is some(:gave(gift)) { satchel.keep(Keepsake { gift, lines: @lines }) }
+    if @talk.outcome() is none { focus_field() }
   }
 
   fn take_back() {
@@ -52,7 +53,7 @@ view Meeting(official: Official, deal: Int?, edit said: Text = "") at "/meet/{of
         <h1>"The {official.title}"</h1>
         <p class="predicament">{official.script().predicament}</p>
       </header>
-      <div role="log">
+      <div role="log" class.ongoing={@talk.outcome() is none} follow={@lines.size}>
         <Verses lines={@lines} title={official.title} is_finished={@talk.outcome() is not none}/>
       </div>
       if @talk.outcome() is some(outcome) {
@@ -63,14 +64,7 @@ view Meeting(official: Official, deal: Int?, edit said: Text = "") at "/meet/{of
       <Controls talk={@talk} on.take_back={take_back()} on.start_over={@said = ""}/>
     </section>
     <div class="wings">
-      <RhymeBook
-        official={official}
-        talk={@talk}
-        on.speak={
-          focus_field()
-          speak(value)
-        }
-      />
+      <RhymeBook official={official} talk={@talk} on.speak={speak(value)}/>
       <Lesson official={official} is_rematch={deal is not none}/>
     </div>
   </main>

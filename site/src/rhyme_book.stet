@@ -59,7 +59,7 @@ view Word(tile: Tile) {
 }
 
 view LastResort(words: Stock) {
-  <div class="last-resort" class.prize={words.sound.gift.is_prize}>
+  <div class="last-resort" class.prize={words.sound.gift.is_prize} class.exposed={words.is_exposed}>
     <GiftIcon gift={words.sound.gift}/>
     <div>
       <strong>{words.sound.label()}</strong>

@@ -50,3 +50,11 @@ test "the judge bars the sound that he has just heard, for one turn" {
   expect words_in(tab, ".barred strong") == "SNAIL"
     and tab.is_enabled("Say queues, to rhyme with shoes")
 }
+
+test "a gift wobbles while it's one line away" {
+  tab = open_tab("/meet/gatekeeper")
+  for (word, exposed) in [("tea", ""), ("coat", "GOAT"), ("throat", "")] {
+    enter(tab, word)
+    expect words_in(tab, ".exposed strong") == exposed
+  }
+}

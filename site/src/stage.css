@@ -1,8 +1,20 @@
-.stage { grid-area: stage; width: 100%; border-radius: 0.6rem; background: var(--dusk); box-shadow: 0 0 0 2px #f3c04e70 }
+.stage {
+  grid-area: stage;
+  width: 100%;
+  border-radius: 0.6rem;
+  background: var(--dusk);
+  box-shadow: 0 0 0 2px #f3c04e70;
+}
 
-.actor { animation: breathe 2.6s ease-in-out infinite alternate; transition: transform 0.5s var(--pause) var(--bounce) }
+.actor {
+  animation: breathe 2.6s ease-in-out infinite alternate;
+  transition: transform 0.5s var(--pause) var(--bounce);
+}
 .actor.uneasy { transform: translate(4px, 2px) rotate(2deg) }
-.actor.frantic { transform: translate(10px, 5px) rotate(5deg); animation: tremble 0.12s var(--pause) infinite alternate }
+.actor.frantic {
+  transform: translate(10px, 5px) rotate(5deg);
+  animation: tremble 0.12s var(--pause) infinite alternate;
+}
 .actor.beaten { transform: translate(0, 18px) rotate(-5deg) }
 .actor.gloating { animation: breathe 0.22s var(--pause) 14 alternate }
 

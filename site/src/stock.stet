@@ -12,6 +12,8 @@ pub data Stock {
   official: List<Tile>,
   evasions_left: Size,
   is_barred: Bool,
+  // Whether the visitor could get this sound's gift with their next line.
+  is_exposed: Bool,
 }
 
 pub fn stock_of(talk: Conversation, sound: Sound) -> Stock {
@@ -25,7 +27,14 @@ pub fn stock_of(talk: Conversation, sound: Sound) -> Stock {
     official: tiles(talk, evasions.filter(evasion => not pleas.has(evasion))),
     evasions_left: evasions.count(evasion => not position.spent.has(evasion.word)),
     is_barred: position.barred == sound and talk.outcome() is none,
+    is_exposed: pleas.any(plea => {
+      can_say(talk, plea) and talk.encounter.board.safe_replies(position, plea).is_empty()
+    }),
   }
+}
+
+fn can_say(talk: Conversation, ending: Ending) -> Bool {
+  talk.outcome() is none and talk.open_pleas().has(ending)
 }
 
 fn tiles(talk: Conversation, endings: [Ending]) -> List<Tile> {
@@ -34,7 +43,7 @@ fn tiles(talk: Conversation, endings: [Ending]) -> List<Tile> {
     ending,
     other_sound: dealt.first_where(other => other.word == ending.word and other != ending)?.sound,
     spent_by: spender(talk, ending.word),
-    can_be_said: talk.outcome() is none and talk.open_pleas().has(ending),
+    can_be_said: can_say(talk, ending),
   })
 }
 

@@ -8,27 +8,71 @@
   gap: 2rem 3.5rem;
   padding: 1rem 1.25rem 7.5rem;
 }
-.horizon { position: absolute; z-index: -1; left: 0; bottom: 0; width: 100%; height: 520px; pointer-events: none }
+.horizon {
+  position: absolute;
+  z-index: -1;
+  left: 0;
+  bottom: 0;
+  width: 100%;
+  height: 520px;
+  pointer-events: none;
+}
 
 .pitch { flex: 0 1 28rem }
-h1 { margin: 0; font-size: clamp(3rem, 7vw, 5rem); font-style: italic; line-height: 0.98; color: var(--paper) }
+h1 {
+  margin: 0;
+  font-size: clamp(3rem, 7vw, 5rem);
+  font-style: italic;
+  line-height: 0.98;
+  color: var(--paper);
+}
 h1 span { display: block; color: var(--gold) }
 .welcome { margin: 1.2rem 0 1.4rem; font-size: 1.25rem; line-height: 1.45; color: var(--moonlight) }
-.begin { height: 3.1rem; padding-inline: 1.5rem; background: var(--gold); font-size: 1.25rem; font-weight: 700; color: var(--ink) }
+.begin {
+  height: 3.1rem;
+  padding-inline: 1.5rem;
+  background: var(--gold);
+  font-size: 1.25rem;
+  font-weight: 700;
+  color: var(--ink);
+}
 .begin:hover { background: #fadd8c }
 
 .sample { flex: 0 1 37rem; margin: 0; rotate: 1.2deg }
-.sample figcaption { position: relative; margin: -0.3rem 0.8rem 0; padding: 0.7rem 0.7rem 0.1rem; rotate: -2deg }
+.sample figcaption {
+  position: relative;
+  margin: -0.3rem 0.8rem 0;
+  padding: 0.7rem 0.7rem 0.1rem;
+  rotate: -2deg;
+}
 
-.streets { padding: 1.5rem max(1.25rem, 50% - 36rem) 4rem; background: linear-gradient(var(--dusk), var(--night)) }
+.streets {
+  padding: 1.5rem max(1.25rem, 50% - 36rem) 4rem;
+  background: linear-gradient(var(--dusk), var(--night));
+}
 
 .bylaws, .officials { display: grid; gap: 1.25rem; margin: 0; padding: 0; list-style: none }
-.bylaws { grid-template-columns: repeat(auto-fit, minmax(14rem, 1fr)); margin-bottom: 2rem; text-align: center; text-wrap: balance; color: var(--moonlight) }
+.bylaws {
+  grid-template-columns: repeat(auto-fit, minmax(14rem, 1fr));
+  margin-bottom: 2rem;
+  text-align: center;
+  text-wrap: balance;
+  color: var(--moonlight);
+}
 .bylaws h2 { margin: 0 0 0.2rem; font-size: 1.25rem; font-style: italic; color: var(--gold) }
 .officials { grid-template-columns: repeat(auto-fit, minmax(min(21rem, 100%), 1fr)) }
 li { margin: 0 }
 
-.door { --pause: 0s; position: relative; display: flex; overflow: hidden; height: 100%; padding: 0; text-decoration: none; transition: translate 0.15s, rotate 0.15s }
+.door {
+  --pause: 0s;
+  position: relative;
+  display: flex;
+  overflow: hidden;
+  height: 100%;
+  padding: 0;
+  text-decoration: none;
+  transition: translate 0.15s, rotate 0.15s;
+}
 .door:hover { translate: 0 -4px; rotate: -0.6deg }
 .likeness { flex: none; width: 42%; height: auto }
 .plate { align-self: center; padding: 0.7rem 0.5rem 0.7rem 1rem }

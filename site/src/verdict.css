@@ -12,7 +12,7 @@
 .verdict.won { background: #fadd8c }
 #verdict:focus-visible { outline: none }
 
-.announcement { flex: 1 1 11rem }
+.announcement { flex: 1 1 16rem }
 h2 { margin: 0; font-size: 1.4rem; line-height: 1.2 }
 p { margin: 0; line-height: 1.3 }
 

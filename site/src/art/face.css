@@ -4,7 +4,11 @@
 .beaten { --brow: -26deg; --raise: -1px; --lid: 1; --pupil: 1.1; --flush: 0.7; --sweat: 0 }
 .gloating { --brow: 6deg; --raise: -3px; --lid: 1; --pupil: 1; --flush: 0.35; --sweat: 0 }
 
-.brow, .lid, .pupil, .flush, .sweat, .mouth { transition: 0.2s var(--pause); transform-box: fill-box; transform-origin: center }
+.brow, .lid, .pupil, .flush, .sweat, .mouth {
+  transition: 0.2s var(--pause);
+  transform-box: fill-box;
+  transform-origin: center;
+}
 
 .brow { rotate: var(--brow); translate: 0 var(--raise) }
 .brow.far { rotate: calc(-1 * var(--brow)) }

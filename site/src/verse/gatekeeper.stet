@@ -3,9 +3,9 @@ import ../script { Deal, Exchange, Family, Rhyme, Script }
 
 pub const verse = Script {
   predicament: "Night has fallen, the gate is locked, and he would rather say anything than KEY.",
-  lesson: "He must rhyme with whatever you say, and no word can be used twice. Say a "
-    + "shared word yourself, and he loses two: the one you took, and the one he "
-    + "answers with.",
+  lesson: "Type or tap a word of your own, or a shared one. He must answer with a rhyme, and "
+    + "no word can be used twice. Take a shared word and he loses two evasions: that one, "
+    + "and his answer. When he has none left, he has to say KEY.",
   first_deal: Deal {
     visitor: ["knee", "three", "throat"],
     shared: ["tea", "fee", "quay", "brie", "coat"],

@@ -1,0 +1,33 @@
+import test_tabs { css, open_blank_tab, open_tab }
+
+import ./playing { poem_endings }
+
+with test_tabs
+
+test "every screen fits a small phone" {
+  set_time_limit(120s)
+  tab = open_tab("/meet/gatekeeper?said=coat.oat")
+  tab.resize(340, 700)
+  tab.click("Say throat, to rhyme with goat")
+  for address in ["/", "/anthology", "/meet/ferrywoman", "/meet/mayor?said=house.owz"] {
+    tab.visit(address)
+    expect not tab.overflows_horizontally(css("html"))
+  }
+}
+
+test "on a phone, tapping a word doesn't move the others or bring up the keyboard" {
+  tab = open_blank_tab()
+  tab.add_touch_screen()
+  tab.resize(390, 900)
+  tab.visit("/meet/gatekeeper")
+  before = tab.bounding_box(css(".rhyme-book"))
+  tab.tap("Say tea, to rhyme with key")
+  expect poem_endings(tab) == "late gate tea fee"
+  expect tab.bounding_box(css(".rhyme-book")) == before and not tab.is_focused("Your ending")
+}
+
+test "clicking and typing at random breaks nothing" {
+  set_time_limit(120s)
+  tab = open_tab(each("/", "/meet/clerk", "/meet/judge?deal=3"))
+  tab.run_random_steps(40)
+}
