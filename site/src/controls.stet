@@ -21,10 +21,10 @@ pub view Controls(talk: Conversation, on.take_back, on.start_over) {
     <div class="buttons">
       <button
         class="ghost small"
-        disabled={talk.outcome() is not none}
+        disabled={talk.outcome() is some(:gave(_))}
         on.click={
           @hint = hint_for(talk)
-          focus_field()
+          if talk.outcome() is none { focus_field() }
         }
       >
         <Icon name={icons.feather}/>"Hint"

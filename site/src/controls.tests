@@ -27,3 +27,17 @@ test "after a mistake, the hint says how far to go back" {
   tab.click("Hint")
   expect words_in(tab, ".hint") == "Your muse whispers: try PLEAD, to rhyme with SWEDE."
 }
+
+test "a player who is lost for words can ask where it went wrong" {
+  tab = open_tab("/meet/innkeeper")
+  enter(tab, "head shed plead agreed")
+  expect tab.is_visible("Lost for words") and words_in(tab, ".breath") == "1 breath left"
+  tab.click("Hint")
+  expect words_in(tab, ".hint") == "Your muse sighs: you can’t win from here. Take back 4 couplets."
+}
+
+test "there's no hint once a gift has been given" {
+  tab = open_tab("/meet/gatekeeper")
+  enter(tab, "coat throat")
+  expect tab.is_disabled("Hint")
+}
