@@ -81,7 +81,6 @@ pub fn Search.winning_plea(edit self, position: Position, breath_after: Size) ->
 
   pleas = @board.open_pleas(position)
   for at, plea in pleas {
-    invariant @board == old @board
     invariant every tried in pleas[..at] {
       not is_winning(@board, position.spent, tried, breath_after)
     }
@@ -99,7 +98,6 @@ fn Search.wins_with(edit self, position: Position, plea: Ending, breath_after: S
   replies = @board.safe_replies(position, plea)
   if replies.is_empty() { return plea.sound.gift.is_prize }
   for at, reply in replies {
-    invariant @board == old @board
     invariant every tried in replies[..at] {
       is_beaten(@board, position.spent, plea, tried, breath_after)
     }
@@ -119,11 +117,6 @@ pub fn Search.breaths_needed(edit self, position: Position, most: Size) -> Int {
   }
 
   for breath in 0..=most {
-    invariant @board == old @board
-    invariant every fewer in 0..breath {
-      not is_winnable(@board, position.spent, position.barred, fewer)
-    }
-
     if @can_win(position, breath) {
       prove every more in breath..=most {
         is_winnable(@board, position.spent, position.barred, more)

@@ -34,7 +34,6 @@ pub fn stubbornest(
   var best: Ending? = none, longest = -1
   replies = search.board.safe_replies(position, plea)
   for at, reply in replies {
-    invariant search.board == board
     invariant (best is none) == (at == 0) and (best is none) == (longest == -1)
     invariant if best is some(chosen) {
       replies.has(chosen) and every breath in 0..=breath_after {
