@@ -53,3 +53,12 @@ test "a finished poem can be copied, there and then or from the anthology" {
     Gatekeeper: She’s called Susan. No refunds. And that, friend, is that.
     """
 }
+
+test "a lost conversation is a whole poem too" {
+  tab = open_tab("/meet/gatekeeper")
+  enter(tab, "knee three quay coat")
+  expect poem_endings(tab) == "late gate knee tea three fee quay brie coat moat enough rough"
+  tab.click("Copy the poem")
+  expect tab.copied() is some(text)
+    and text.lines()[0] == "How I got nothing at all from the Gatekeeper"
+}

@@ -76,3 +76,9 @@ test "new words start a new conversation, which survives a reload" {
   tab.click("Back to the first deal")
   expect words_in(tab, ".tile") == first_deal and poem_endings(tab) == "late gate"
 }
+
+test "each line says who spoke it" {
+  tab = open_tab("/meet/judge")
+  enter(tab, "news")
+  expect words_in(tab, ".verses .speaker") == "Judge You You Judge"
+}

@@ -32,3 +32,9 @@ test "the gift that's handed over is the one that he named" {
   enter(tab, words)
   expect tab.attribute(css(".handed-over > g"), "data-gift") == gift
 }
+
+test "with two prizes to guard, the ferrywoman worries about the weaker" {
+  tab = open_tab("/meet/ferrywoman")
+  enter(tab, "four snore pour")
+  expect tab.name_of(css(".stage")) == "The Ferrywoman, looking frantic"
+}
