@@ -22,7 +22,9 @@ test "on a phone, tapping a word doesn't move the others or bring up the keyboar
   tab.visit("/meet/gatekeeper")
   before = tab.bounding_box(css(".rhyme-book"))
   tab.tap("Say tea, to rhyme with key")
-  expect poem_endings(tab) == "late gate tea fee"
+  tab.tap("Say brie, to rhyme with key")
+  expect poem_endings(tab) == "late gate tea fee brie quay"
+  expect tab.bounding_box(css(".verses li:last-child")).overlaps(tab.bounding_box(css(".ongoing")))
   expect tab.bounding_box(css(".rhyme-book")) == before and not tab.is_focused("Your ending")
 }
 

@@ -34,6 +34,8 @@
 
   /* Only the latest lines show until the end, so that the words below don't move under a finger. */
   .ongoing {
+    display: flex;
+    flex-direction: column-reverse; /* This keeps it scrolled to the end. */
     height: 6.6rem;
     overflow-y: auto;
     padding-top: 0.5rem;

@@ -53,7 +53,7 @@ view Meeting(official: Official, deal: Int?, edit said: Text = "") at "/meet/{of
         <h1>"The {official.title}"</h1>
         <p class="predicament">{official.script().predicament}</p>
       </header>
-      <div role="log" class.ongoing={@talk.outcome() is none} follow={@lines.size}>
+      <div role="log" class.ongoing={@talk.outcome() is none}>
         <Verses lines={@lines} title={official.title} is_finished={@talk.outcome() is not none}/>
       </div>
       if @talk.outcome() is some(outcome) {
