@@ -44,7 +44,7 @@ A deal only becomes an encounter if the proved search finds a win in it. These a
 
 - The six first deals pass that search, and rematches find new deals that do. If 500 tries found none, a rematch would repeat the first deal.
 - Each prepared line ends on the word that drops into it, and a finished poem has an opening and a closing couplet, whose endings repeat no others.
-- How many couplets a hint tells you to take back.
+- Which sound the Judge and the Mayor bar, and how many couplets a hint tells you to take back.
 - Everything on the page: typing, the words and counts on show, the address, saving and copying.
 
 The search and the choice of reply are also compared with a slow model that plays every conversation out. Nothing but the writer's ear checks that the stored sounds are the right ones, that the fixed opening and closing couplets rhyme, or that the lines scan.

@@ -20,11 +20,14 @@ pub type Conversation { pub readonly encounter: Encounter, pub readonly couplets
         and not @couplets[earlier].ends_on(@couplets[later].reply.word)
     }
   }
+  // Each side only says what it has a line for.
+  claim every couplet in @couplets {
+    @encounter.board.pleas.has(couplet.plea)
+      and (@encounter.board.evasions.has(couplet.reply) or couplet.gives_way())
+  }
   // Once the official has given way, there's nothing more to say.
   claim every at, couplet in @couplets {
-    @encounter.board.pleas.has(couplet.plea)
-      and (@encounter.board.evasions.has(couplet.reply)
-        or (couplet.gives_way() and at == @couplets.size - 1))
+    if couplet.gives_way() { at == @couplets.size - 1 }
   }
 
 pub fn Outcome.is_win(self) -> Bool { self is :gave(gift) and gift.is_prize }
