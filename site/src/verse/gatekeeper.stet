@@ -5,7 +5,7 @@ pub const verse = Script {
   predicament: "Night has fallen, the gate is locked, and he would rather say anything than KEY.",
   lesson: "Type or tap a word of your own, or a shared one. He must answer with a rhyme, and "
     + "no word can be used twice. Take a shared word and he loses two evasions: that one, "
-    + "and his answer. When he has none left, he has to say KEY.",
+    + "and his answer. When KEY is his only rhyme, he has to say it.",
   first_deal: Deal {
     visitor: ["knee", "three", "throat"],
     shared: ["tea", "fee", "quay", "brie", "coat"],
