@@ -1,7 +1,19 @@
 import ./boards { ending }
+import ./dictionary { do_rhyme }
 import ./officials { Official }
 
 fn last_word(line: Line) -> Text { line.parts().1.lower_ascii() }
+
+// The two endings of each opening and closing couplet.
+fn fixed_endings(script: Script) -> List<(Text, Text)> {
+  fixed = [script.greeting, script.dismissal] + script.families.map(family => family.farewell)
+  fixed.map(
+    exchange => (
+      last_word(Line { speaker: :visitor, text: exchange.visitor }),
+      last_word(Line { speaker: :official, text: exchange.official }),
+    )
+  )
+}
 
 expect Line { speaker: :visitor, text: "He’s only said “Squeak.”" }.parts()
   == ("He’s only said “", "Squeak", ".”")
@@ -48,14 +60,17 @@ test "no fixed line ends on a word that another line could end on" {
     for rhyme in family.rhymes { taken.add(rhyme.word) }
   }
 
-  for fixed in [script.greeting, script.dismissal]
-      + script.families.map(family => family.farewell) {
-    for text in [fixed.visitor, fixed.official] {
-      word = last_word(Line { speaker: :visitor, text })
+  for (first, second) in fixed_endings(script) {
+    for word in [first, second] {
       expect not taken.has(word)
       taken.add(word)
     }
   }
+}
+
+test "every opening and closing couplet rhymes" {
+  endings = fixed_endings(each(Official.all).script())
+  expect endings.filter(((first, second)) => not do_rhyme(first, second)) == []
 }
 
 test "however it's played, a conversation ends as couplets with no ending twice" (
