@@ -77,6 +77,21 @@ test "new words start a new conversation, which survives a reload" {
   expect words_in(tab, ".tile") == first_deal and poem_endings(tab) == "late gate"
 }
 
+test "an old link to a rematch opens the poem that it always has" {
+  tab = open_tab(
+    "/meet/mayor?deal=31415&said=sows.owz-froze.ohz-spouse.owss-bows.ohz-verbose.ohss-nose.ohz"
+  )
+  expect poem_endings(tab)
+    == "curse verse sows browse froze suppose spouse grouse bows rows verbose morose nose prose "
+      + "time rhyme"
+  expect tab.has_text(css(".eyebrow"), "Rematch 31415") and tab.is_visible("Cornered!")
+}
+
+test "an address whose deal isn't a number opens the first deal" {
+  tab = open_tab("/meet/gatekeeper?deal={each("abc", "", "99999999999999999999")}")
+  expect words_in(tab, ".tile b") == "knee three tea fee quay brie decree throat coat moat"
+}
+
 test "each line says who spoke it" {
   tab = open_tab("/meet/judge")
   enter(tab, "news")

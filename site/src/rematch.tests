@@ -1,5 +1,34 @@
+import codec
+import sha256
+
 import ./advice { hints_win_a_prize }
 import ./board { Board }
+import ./boards { spelled }
+
+// The visitor's words, the official's and the breath. Their order decides a tie between replies.
+fn layout(encounter: Encounter) -> Text {
+  "{spelled(encounter.board.pleas)} / {spelled(encounter.board.evasions)} / {encounter.breath}"
+}
+
+// What the official says to a visitor who always takes their last open word.
+fn replies(encounter: Encounter) -> Text {
+  var talk = Conversation(encounter)
+  while talk.open_pleas().last() is some(plea) {
+    if not talk.speak(plea) { break }
+  }
+
+  spelled(talk.couplets.map(couplet => couplet.reply))
+}
+
+fn fingerprint(official: Official) -> Text {
+  var played = ""
+  for number in 1..=20 {
+    encounter = numbered(official, number)
+    played.add("{layout(encounter)} / {replies(encounter)}\n")
+  }
+
+  codec.hex(sha256.sha256(played)[..6])
+}
 
 test "a rematch is a new encounter, which the hints can win" {
   set_time_limit(120s)
@@ -16,6 +45,42 @@ test "a rematch is a new encounter, which the hints can win" {
 test "any number deals the same rematch each time" {
   number = each(0, -1, 77, Int.max_value())
   expect numbered(:gatekeeper, number) == numbered(:gatekeeper, number)
+}
+
+// People have links to these. If this test or the next fails, their links open another puzzle or
+// another poem, so don't just paste in the new answers. Adding a word to a family does that too.
+test "a number deals the rematch that it always has" {
+  (number, dealt) = each(
+    (1, "moat quay throat coat knee tea note three decree / moat quay throat fee flea brie / 4"),
+    (
+      99_999,
+      "decree three throat moat tea note brie knee coat flea / decree three throat moat fee quay / 4",
+    ),
+    (0, "quay fee three throat moat knee note brie decree / quay fee three tea coat flea / 4"),
+    (
+      -1,
+      "knee flea quay coat brie note three fee tea / knee flea quay coat brie throat decree moat / 4",
+    ),
+    (
+      Int.max_value(),
+      "fee brie quay tea knee flea coat note three moat / fee brie quay tea throat decree / 4",
+    ),
+  )
+  expect layout(numbered(:gatekeeper, number)) == dealt
+}
+
+// The Innkeeper's and the Clerk's twelfth are deals that the dealer settled for.
+test "each official's first twenty rematches have the words and replies that they always had" {
+  set_time_limit(120s)
+  (official, recorded) = each(
+    (Official.gatekeeper, "427f5b311732"),
+    (Official.ferrywoman, "b823e179bd4f"),
+    (Official.innkeeper, "f286739a52f0"),
+    (Official.clerk, "908aacc8e946"),
+    (Official.judge, "22ff40b711d9"),
+    (Official.mayor, "42a94df14979"),
+  )
+  expect fingerprint(official) == recorded
 }
 
 test "of the first encounters, only the gatekeeper's falls to the obvious plan" {
