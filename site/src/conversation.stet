@@ -25,6 +25,10 @@ pub type Conversation { pub readonly encounter: Encounter, pub readonly couplets
     @encounter.board.pleas.has(couplet.plea)
       and (@encounter.board.evasions.has(couplet.reply) or couplet.gives_way())
   }
+  // An official who bars repeats never hears the same sound in two couplets running.
+  claim if @encounter.board.bars_repeats {
+    every at in 1..@couplets.size { @couplets[at].plea.sound != @couplets[at - 1].plea.sound }
+  }
   // Once the official has given way, there's nothing more to say.
   claim every at, couplet in @couplets {
     if couplet.gives_way() { at == @couplets.size - 1 }
@@ -40,7 +44,11 @@ pub fn Conversation.new(encounter: Encounter) -> Conversation {
   Conversation { encounter, couplets: [] }
 }
 
-pub fn Conversation.breath_left(self) -> Size { @encounter.breath - @couplets.size }
+pub fn Conversation.breath_left(self) -> Size {
+  claim result + @couplets.size == @encounter.breath
+
+  @encounter.breath - @couplets.size
+}
 
 pub spec fn spoken(couplets: [Couplet]) -> [Text] {
   couplets.flat_map(couplet => [couplet.plea.word, couplet.reply.word])
@@ -60,6 +68,13 @@ pub fn Conversation.position(self) -> Position {
 
 // The sound that the next couplet may not use, if there is one.
 pub fn Conversation.barred(self) -> Sound? {
+  claim every sound: Sound {
+    (result == sound)
+      == (@encounter.board.bars_repeats
+        and @couplets.last() is some(last)
+        and last.plea.sound == sound)
+  }
+
   last = try @couplets.last()
   @encounter.board.barred_after(last.plea)
 }
@@ -70,6 +85,22 @@ pub fn Conversation.open_pleas(self) -> List<Ending> { @encounter.board.open_ple
 
 // This is none for as long as the conversation goes on.
 pub fn Conversation.outcome(self) -> Outcome? {
+  spec is_unbeaten = every couplet in @couplets { not couplet.gives_way() }
+  spec has_breath = @couplets.size < @encounter.breath
+  spec has_word = any plea in @encounter.board.pleas {
+    not spoken(@couplets).has(plea.word) and @barred() != plea.sound
+  }
+
+  // A gift is given just when the official has ended a line on its name.
+  claim every gift: Gift {
+    (result == :gave(gift)) == any couplet in @couplets { couplet.reply.word == gift.name }
+  }
+
+  // So a win on the last breath is a win.
+  claim (result == :out_of_breath) == (is_unbeaten and not has_breath)
+  claim (result == :out_of_words) == (is_unbeaten and has_breath and not has_word)
+  claim (result is none) == (is_unbeaten and has_breath and has_word)
+
   // A visitor who has a word that they may say is never told that they have none.
   claim if result == :out_of_words {
     every plea in @encounter.board.pleas {
