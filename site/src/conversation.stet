@@ -2,7 +2,7 @@
 import ./board { Position }
 import ./encounter { Encounter }
 import ./foresight { Search, is_beaten, is_safe }
-import ./reply { stubbornest }
+import ./reply { best_evasion, stubbornest }
 import ./sounds { Ending, Gift, Sound }
 
 pub data Couplet { plea: Ending, reply: Ending }
@@ -24,6 +24,10 @@ pub type Conversation { pub readonly encounter: Encounter, pub readonly couplets
   claim every couplet in @couplets {
     @encounter.board.pleas.has(couplet.plea)
       and (@encounter.board.evasions.has(couplet.reply) or couplet.gives_way())
+  }
+  // Each reply follows from the lines before it, so the same pleas always get the same answers.
+  claim every at, couplet in @couplets {
+    couplet.reply == answer_to(@encounter, @couplets[..at], couplet.plea)
   }
   // An official who bars repeats never hears the same sound in two couplets running.
   claim if @encounter.board.bars_repeats {
@@ -52,6 +56,11 @@ pub fn Conversation.breath_left(self) -> Size {
 
 pub spec fn spoken(couplets: [Couplet]) -> [Text] {
   couplets.flat_map(couplet => [couplet.plea.word, couplet.reply.word])
+}
+
+pub spec fn answer_to(encounter: Encounter, before: [Couplet], plea: Ending) -> Ending {
+  breath_after = encounter.breath - before.size - 1
+  best_evasion(encounter.board, spoken(before), plea, breath_after) else plea.sound.last_resort()
 }
 
 pub fn Conversation.position(self) -> Position {
@@ -149,4 +158,9 @@ pub fn Conversation.speak(edit self, plea: Ending) -> Bool {
 }
 
 // Goes back to before the last couplet, as if it had never been spoken.
-pub fn Conversation.take_back(edit self) { _ = @couplets.pop() }
+pub fn Conversation.take_back(edit self) {
+  claim @encounter == old @encounter
+  claim @couplets == (old @couplets)[..max(old @couplets.size - 1, 0)]
+
+  _ = @couplets.pop()
+}
