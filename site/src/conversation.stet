@@ -123,11 +123,20 @@ pub fn Conversation.outcome(self) -> Outcome? {
   none
 }
 
+// The definition of a line that the visitor may say next.
+pub spec fn Conversation.allows(self, plea: Ending) -> Bool {
+  @couplets.size < @encounter.breath
+    and @encounter.board.pleas.has(plea)
+    and @barred() != plea.sound
+    and every couplet in @couplets { not couplet.gives_way() and not couplet.ends_on(plea.word) }
+}
+
 // Speaks a plea, and has the official answer it. Returns false if it can't be said now.
 pub fn Conversation.speak(edit self, plea: Ending) -> Bool {
   spec board = old @encounter.board
   spec spent = spoken(old @couplets)
   claim result == old (@outcome() is none and @open_pleas().has(plea))
+  claim result == (old self).allows(plea)
   claim @encounter == old @encounter
   claim if not result { @couplets == old @couplets }
   claim if result {

@@ -1,12 +1,12 @@
 // What's written for an official: the prepared lines, and who holds which word.
 import ./board { Board }
-import ./sounds { Ending, Sound }
+import ./sounds { Ending, Sound, Word }
 
 // A line of verse, with a gap for its last word.
 pub type Prepared = Text where it.has('_')
 
 // A word has a line for each side, since it can be dealt to either.
-pub data Rhyme { word: Text, plea: Prepared, evasion: Prepared }
+pub data Rhyme { word: Word, plea: Prepared, evasion: Prepared }
 
 // A fixed couplet, which opens or closes a poem.
 pub data Exchange { visitor: Text, official: Text }

@@ -45,9 +45,12 @@ pub table Sound | gift: Gift {
   owss          | :mouse
 }
 
+// The page's address puts these marks between words, so a word with one couldn't be read back.
+pub type Word = Text where not it.has('-') and not it.has('.')
+
 // A word, said one particular way. A word such as BOW has two endings, and speaking either of them
 // spends it.
-pub data Ending { word: Text, sound: Sound }
+pub data Ending { word: Word, sound: Sound }
 
 pub fn Sound.last_resort(self) -> Ending { Ending { word: @gift.name, sound: self } }
 

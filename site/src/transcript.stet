@@ -4,12 +4,28 @@ import ./conversation { Conversation }
 import ./encounter { Encounter }
 import ./sounds { Ending }
 
-pub fn write(pleas: [Ending]) -> Text { pleas.map(token).join("-") }
+part proofs/transcript
+
+pub fn write(pleas: [Ending]) -> Text {
+  claim spells(result, pleas)
+
+  tokens = pleas.map(token)
+  proof splits_back(tokens)
+  tokens.join("-")
+}
 
 // Anyone can edit an address, so this stops at the first thing that couldn't have been said.
 pub fn replay(encounter: Encounter, text: Str) -> Conversation {
+  spec parts = text.parts('-')
+  claim result.encounter == encounter
+  claim is_read_from(result, parts)
+  claim is_stuck(result, parts)
+
   var talk = Conversation(encounter)
   for part in text.split('-') {
+    invariant talk.encounter == encounter and is_read_from(talk, parts)
+    invariant _rest.remaining() == parts[talk.couplets.size..]
+
     plea = talk.open_pleas().first_where(open => token(open) == part) else break
     if not talk.speak(plea) { break }
   }
@@ -17,4 +33,36 @@ pub fn replay(encounter: Encounter, text: Str) -> Conversation {
   talk
 }
 
-fn token(plea: Ending) -> Text { "{plea.word}.{plea.sound.name}" }
+// A reload or a link gives back the very conversation that was written, replies and all.
+pub proof fn reads_back(talk: Conversation) {
+  claim replay(talk.encounter, write(talk.pleas())) == talk
+
+  text = write(talk.pleas())
+  only_reading(talk, replay(talk.encounter, text), text)
+}
+
+fn token(plea: Ending) -> Text {
+  claim result == token_of(plea)
+
+  "{plea.word}.{plea.sound.name}"
+}
+
+spec fn token_of(plea: Ending) -> [u8] { plea.word.bytes + ['.'] + plea.sound.name.bytes }
+
+spec fn spells(text: [u8], pleas: [Ending]) -> Bool {
+  if pleas.is_empty() { return text.is_empty() }
+  text.parts('-').size == pleas.size
+    and every at, plea in pleas { text.parts('-')[at] == token_of(plea) }
+}
+
+// The visitor has said the first of these parts, in order, and nothing else.
+spec fn is_read_from(talk: Conversation, parts: [[u8]]) -> Bool {
+  talk.couplets.size <= parts.size
+    and every at, couplet in talk.couplets { parts[at] == token_of(couplet.plea) }
+}
+
+// There's no next part that the visitor could say.
+spec fn is_stuck(talk: Conversation, parts: [[u8]]) -> Bool {
+  next = parts.get(talk.couplets.size) else return true
+  every plea in talk.encounter.board.pleas { token_of(plea) != next or not talk.allows(plea) }
+}
