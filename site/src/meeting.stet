@@ -31,16 +31,12 @@ view Meeting(official: Official, deal: Int?, edit said: Text = "") at "/meet/{of
   live lines = poem.compose(official.script(), @talk)
 
   fn speak(plea: Ending) {
-    @said = transcript.write(@talk.pleas() + [plea])
+    @said = transcript.after_speaking(@talk, plea)
     if @talk.outcome() is some(:gave(gift)) { satchel.keep(Keepsake { gift, lines: @lines }) }
     if @talk.outcome() is none { focus_field() }
   }
 
-  fn take_back() {
-    var earlier = copy @talk
-    earlier.take_back()
-    @said = transcript.write(earlier.pleas())
-  }
+  fn take_back() { @said = transcript.after_taking_back(@talk) }
 
   <title>"The {official.title} · Cornered by a Rhyme"</title>
   <main class="meeting">

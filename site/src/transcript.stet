@@ -6,7 +6,7 @@ import ./sounds { Ending }
 
 part proofs/transcript
 
-pub fn write(pleas: [Ending]) -> Text {
+fn write(pleas: [Ending]) -> Text {
   claim spells(result, pleas)
 
   tokens = pleas.map(token)
@@ -39,6 +39,30 @@ pub proof fn reads_back(talk: Conversation) {
 
   text = write(talk.pleas())
   only_reading(talk, replay(talk.encounter, text), text)
+}
+
+// How the page speaks. Replaying this adds one couplet, or nothing if the plea can't be said.
+pub fn after_speaking(talk: Conversation, plea: Ending) -> Text {
+  spec couplets = replay(talk.encounter, result).couplets
+  claim if talk.allows(plea) {
+    couplets.last() is some(last) and last.plea == plea and couplets == talk.couplets + [last]
+  } else {
+    couplets == talk.couplets
+  }
+
+  text = write(talk.pleas() + [plea])
+  proof reading_one_more(talk, plea, replay(talk.encounter, text), text)
+  text
+}
+
+// How the page goes back. Replaying this restores the conversation from before the last couplet.
+pub fn after_taking_back(talk: Conversation) -> Text {
+  claim replay(talk.encounter, result).couplets == talk.couplets[..max(talk.couplets.size - 1, 0)]
+
+  var earlier = copy talk
+  earlier.take_back()
+  proof reads_back(earlier)
+  write(earlier.pleas())
 }
 
 fn token(plea: Ending) -> Text {

@@ -1,4 +1,5 @@
 import ./boards { endings }
+import ./officials { Official }
 import ./sounds { Sound, Word }
 
 expect write([]) == ""
@@ -9,4 +10,33 @@ test "each sound keeps the name that it has in people's links" {
   expect write(Sound.all.map(sound => sound.last_resort()))
     == "key.ee-goat.oat-ride.ide-oar.ore-eel.eel-bed.ed-swede.eed-now.ow-crow.oh-loose.ooss-"
       + "shoes.ooz-snail.ail-prose.ohz-cows.owz-dose.ohss-mouse.owss"
+}
+
+type Move = say(u8) | take_back
+
+test "playing through the address is like playing directly" (
+  official: Official,
+  moves: [Move; 10],
+) {
+  set_time_limit(120s)
+  encounter = official.first_encounter()
+  words = encounter.board.pleas + encounter.board.evasions
+  var talk = Conversation(encounter), history = List<Conversation>()
+  for move in moves {
+    var expected = copy talk
+    address = match move {
+      :say(choice) => {
+        plea = words[Int(choice) % words.size]
+        if expected.speak(plea) { history.push(talk) }
+        after_speaking(talk, plea)
+      }
+      :take_back => {
+        expected = history.pop() else Conversation(encounter)
+        after_taking_back(talk)
+      }
+    }
+
+    talk = replay(encounter, address)
+    expect talk == expected
+  }
 }

@@ -42,3 +42,24 @@ proof fn only_reading(talk: Conversation, replayed: Conversation, text: [u8]) {
   readings_agree(talk, replayed, text.parts('-'), replayed.couplets.size)
   if talk.couplets.get(replayed.couplets.size) is some(next) { prove replayed.allows(next.plea) }
 }
+
+proof fn reading_one_more(talk: Conversation, plea: Ending, replayed: Conversation, text: [u8]) {
+  require spells(text, talk.couplets.map(couplet => couplet.plea) + [plea])
+  require replayed.encounter == talk.encounter
+  require is_read_from(replayed, text.parts('-')) and is_stuck(replayed, text.parts('-'))
+  claim if talk.allows(plea) {
+    replayed.couplets.last() is some(last)
+      and last.plea == plea
+      and replayed.couplets == talk.couplets + [last]
+  } else {
+    replayed.couplets == talk.couplets
+  }
+
+  readings_agree(talk, replayed, text.parts('-'), min(talk.couplets.size, replayed.couplets.size))
+  if talk.couplets.get(replayed.couplets.size) is some(next) { prove replayed.allows(next.plea) }
+  prove replayed.couplets.size >= talk.couplets.size
+  if replayed.couplets.get(talk.couplets.size) is some(next) {
+    tokens_differ(next.plea, plea)
+    prove talk.allows(next.plea)
+  }
+}
