@@ -33,6 +33,8 @@ const scripts: List<Script> = [
 pub fn Official.script(self) -> read Script { scripts[Int(self)] }
 
 pub fn Official.first_encounter(self) -> Encounter {
+  claim @script().fits(result.board) and result.breath <= most_breath
+
   board = @script().board(@script().first_deal)
   Encounter.on(board, most_breath) else panic("a first deal can't be won")
 }

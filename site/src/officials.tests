@@ -51,3 +51,15 @@ test "a dealt word has a line, and is dealt once" {
   expect Set.of(dealt).size == dealt.size
   for word in dealt { expect 1 <= written.endings([word]).size <= 2 }
 }
+
+// A second family with the same sound would be dealt, but its lines would never be found.
+test "each gift belongs to one family of one official" {
+  expect Official.all.flat_map(official => official.gifts()) == Gift.all
+}
+
+test "the prizes are the gifts that an official's predicament names" {
+  official = each(Official.all)
+  for gift in official.gifts() {
+    expect gift.is_prize == official.script().predicament.contains(gift.name.upper_ascii())
+  }
+}

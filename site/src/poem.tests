@@ -1,6 +1,8 @@
 import ./boards { ending }
 import ./dictionary { do_rhyme }
 import ./officials { Official }
+import ./rematch
+import ./encounter { Encounter }
 
 fn last_word(line: Line) -> Text { line.parts().1.lower_ascii() }
 
@@ -73,11 +75,8 @@ test "every opening and closing couplet rhymes" {
   expect endings.filter(((first, second)) => not do_rhyme(first, second)) == []
 }
 
-test "however it's played, a conversation ends as couplets with no ending twice" (
-  official: Official,
-  choices: [u8; 6],
-) {
-  var talk = Conversation(official.first_encounter())
+fn expect_a_whole_poem(official: Official, encounter: Encounter, choices: [u8]) {
+  var talk = Conversation(encounter)
   for choice in choices {
     if talk.outcome() is not none { break }
     open = talk.open_pleas()
@@ -87,4 +86,24 @@ test "however it's played, a conversation ends as couplets with no ending twice"
   lines = compose(official.script(), talk)
   expect lines.size == 2 * (talk.couplets.size + 2)
   expect Set.of(lines.map(last_word)).size == lines.size
+  for couplet in lines.chunks(2) {
+    expect couplet[0].speaker != couplet[1].speaker
+    expect do_rhyme(last_word(couplet[0]), last_word(couplet[1]))
+  }
+}
+
+test "however it's played, a first deal ends as rhyming couplets with no ending twice" (
+  official: Official,
+  choices: [u8; 6],
+) {
+  expect_a_whole_poem(official, official.first_encounter(), choices)
+}
+
+test "however it's played, a rematch ends as rhyming couplets with no ending twice" (
+  official: Official,
+  number: Int,
+  choices: [u8; 6],
+) {
+  set_time_limit(120s)
+  expect_a_whole_poem(official, rematch.numbered(official, number), choices)
 }

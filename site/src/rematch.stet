@@ -17,6 +17,8 @@ const least_breath = 4
 
 // The same number always gives the same encounter, so a rematch can be reloaded or shared.
 pub fn numbered(official: Official, number: Int) -> Encounter {
+  claim official.script().fits(result.board) and result.breath <= most_breath
+
   var rng = random.new(number)
   var fallback: Encounter? = none
   for tries in 0..most_tries {
@@ -30,6 +32,8 @@ pub fn numbered(official: Official, number: Int) -> Encounter {
 }
 
 fn propose(script: Script, edit rng: random.Rng) -> Encounter? {
+  claim if result is some(made) { script.fits(made.board) and least_breath <= made.breath <= most_breath }
+
   board = script.board(shuffled_deal(script, edit rng))
   is_guarded = script.sounds().all(sound => board.evasions.any(evasion => evasion.sound == sound))
   if not is_guarded { return none }

@@ -26,7 +26,30 @@ pub data Script {
   families: List<Family>,
 }
 
+pub spec fn Script.has_lines_for(self, ending: Ending) -> Bool {
+  any family in @families {
+    family.sound == ending.sound and any rhyme in family.rhymes { rhyme.word == ending.word }
+  }
+}
+
+// Whether a board is played by this official's rules, and has only words from their verse.
+pub spec fn Script.fits(self, board: Board) -> Bool {
+  board.bars_repeats == @bars_repeats
+    and every ending in board.pleas + board.evasions { @has_lines_for(ending) }
+}
+
 pub fn Script.board(self, deal: Deal) -> Board {
+  claim @fits(result)
+
+  // Each side gets its own words and the shared ones, in all of their sounds.
+  claim every ending: Ending {
+    if @has_lines_for(ending) {
+      result.pleas.has(ending) == (deal.visitor.has(ending.word) or deal.shared.has(ending.word))
+        and result.evasions.has(ending)
+          == (deal.official.has(ending.word) or deal.shared.has(ending.word))
+    }
+  }
+
   Board {
     pleas: @endings(deal.shared + deal.visitor),
     // Shared words come first, so that an official with nothing to lose spends those out of spite.
@@ -37,6 +60,11 @@ pub fn Script.board(self, deal: Deal) -> Board {
 
 // Every way in which these words can be said.
 pub fn Script.endings(self, words: [Text]) -> List<Ending> {
+  claim every ending in result { words.has(ending.word) and @has_lines_for(ending) }
+  claim every ending: Ending {
+    if words.has(ending.word) and @has_lines_for(ending) { result.has(ending) }
+  }
+
   var endings = List<Ending>()
   for word in words {
     for family in @families {
