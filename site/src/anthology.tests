@@ -31,6 +31,19 @@ test "a gift counts once, and keeps its latest poem" {
       + "late gate brie tea coat moat throat goat hat that"
 }
 
+test "a gift's poem stays as it was won, through a take-back, a loss and another gift" {
+  tab = open_tab("/meet/gatekeeper")
+  enter(tab, "coat throat")
+  tab.click("Take it back")
+  enter(tab, "knee three quay")
+  expect tab.is_visible("Out of breath")
+  tab.visit("/meet/ferrywoman")
+  enter(tab, "deal meal")
+  tab.click("Anthology 2/16")
+  expect poem_endings(tab)
+    == "late gate coat moat throat goat hat that stare there deal wheel meal eel sleeve leave"
+}
+
 test "a finished poem can be copied, there and then or from the anthology" {
   tab = open_tab("/meet/gatekeeper")
   enter(tab, "coat throat")

@@ -6,7 +6,14 @@ import ./poem { Line }
 import ./sounds { Gift }
 
 pub data Keepsake { gift: Gift, lines: List<Line> }
+
 pub type Winnings { keepsakes: List<Keepsake> = [] }
+  // Nothing that's done to a player's winnings takes a gift away.
+  claim every method {
+    every gift: Gift {
+      if (old self).has(gift) { @has(gift) }
+    }
+  }
 
 pub Keepsake is Json
 pub Winnings is Json
@@ -19,11 +26,19 @@ pub fn Winnings.add(edit self, keepsake: Keepsake) {
   // One gift is gained, and none is lost.
   claim every gift: Gift { @has(gift) == (gift == keepsake.gift or old @has(gift)) }
 
+  // That gift gets the new poem, and every other keeps the one that it had.
+  claim @poem_for(keepsake.gift) == keepsake.lines
+  claim every gift: Gift {
+    if gift != keepsake.gift { @poem_for(gift) == old @poem_for(gift) }
+  }
+
   @keepsakes.retain(kept => kept.gift != keepsake.gift)
   @keepsakes.push(keepsake)
 }
 
 pub fn Winnings.poem_for(self, gift: Gift) -> List<Line>? {
+  claim (result is not none) == @has(gift)
+
   @keepsakes.first_where(kept => kept.gift == gift)?.lines
 }
 
