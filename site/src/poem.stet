@@ -22,6 +22,24 @@ pub fn Line.parts(self) -> (Text, Text, Text) {
 fn is_letter(byte: u8) -> Bool { byte is 'a'..='z' | 'A'..='Z' }
 
 pub fn compose(script: Script, talk: Conversation) -> List<Line> {
+  // A poem is its greeting, each couplet in order, and a closing couplet once it's over.
+  claim result.size == 2 + 2 * talk.couplets.size + if talk.outcome() is none { 0 } else { 2 }
+  claim result[0].says(:official, script.greeting.official)
+    and result[1].says(:visitor, script.greeting.visitor)
+  claim every at, couplet in talk.couplets {
+    is_plea_line(script, result[2 + 2 * at], couplet.plea)
+      and is_reply_line(script, result[3 + 2 * at], couplet)
+  }
+
+  // It closes with the farewell for the gift that was given, or else with the dismissal.
+  claim match talk.outcome() {
+    none => true
+    some(:gave(gift)) => any family in script.families {
+      family.sound.gift == gift and closes_with(result, family.farewell)
+    }
+    else => closes_with(result, script.dismissal)
+  }
+
   var lines: List<Line> = [
     Line { speaker: :official, text: script.greeting.official },
     Line { speaker: :visitor, text: script.greeting.visitor },
@@ -40,11 +58,48 @@ pub fn compose(script: Script, talk: Conversation) -> List<Line> {
   lines
 }
 
+spec fn Line.says(self, speaker: Speaker, text: [u8]) -> Bool {
+  @speaker == speaker and @text == text
+}
+
+spec fn closes_with(lines: [Line], exchange: Exchange) -> Bool {
+  lines.size >= 2
+    and lines[lines.size - 2].says(:visitor, exchange.visitor)
+    and lines[lines.size - 1].says(:official, exchange.official)
+}
+
+// A word with two sounds has different lines for each, so the family matters too.
+spec fn is_plea_line(script: Script, line: Line, plea: Ending) -> Bool {
+  any family in script.families {
+    family.sound == plea.sound and any rhyme in family.rhymes {
+      rhyme.word == plea.word and line.says(:visitor, rhyme.plea.replace("_", plea.word))
+    }
+  }
+}
+
+spec fn is_reply_line(script: Script, line: Line, couplet: Couplet) -> Bool {
+  word = couplet.reply.word
+  any family in script.families {
+    family.sound == couplet.reply.sound
+      and if couplet.gives_way() {
+        line.says(:official, family.surrender.replace("_", word))
+      } else {
+        any rhyme in family.rhymes {
+          rhyme.word == word and line.says(:official, rhyme.evasion.replace("_", word))
+        }
+      }
+  }
+}
+
 pub fn plea_line(script: Script, plea: Ending) -> Line {
+  claim is_plea_line(script, result, plea)
+
   Line { speaker: :visitor, text: script.rhyme(plea).plea.replace("_", plea.word) }
 }
 
 fn reply_line(script: Script, couplet: Couplet) -> Line {
+  claim is_reply_line(script, result, couplet)
+
   reply = couplet.reply
   prepared = if couplet.gives_way() {
     script.family(reply.sound).surrender

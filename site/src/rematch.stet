@@ -32,7 +32,9 @@ pub fn numbered(official: Official, number: Int) -> Encounter {
 }
 
 fn propose(script: Script, edit rng: random.Rng) -> Encounter? {
-  claim if result is some(made) { script.fits(made.board) and least_breath <= made.breath <= most_breath }
+  claim if result is some(made) {
+    script.fits(made.board) and least_breath <= made.breath <= most_breath
+  }
 
   board = script.board(shuffled_deal(script, edit rng))
   is_guarded = script.sounds().all(sound => board.evasions.any(evasion => evasion.sound == sound))
