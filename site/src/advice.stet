@@ -11,10 +11,28 @@ pub fn advise(talk: Conversation) -> Advice {
   claim (result is :end_on(_)) == can_still_win(talk)
   claim if result is :end_on(plea) { is_sure(talk, plea) }
 
+  // The page offers no hint once a gift has been given. Until then, the word can be said.
+  claim if result is :end_on(plea) { talk.allows(plea) or talk.outcome() is some(:gave(_)) }
+
+  // It goes back far enough to win, and no further.
+  claim if result is :take_back(count) {
+    1 <= count <= talk.couplets.size
+      and could_win_after(talk, talk.couplets.size - count)
+      and every kept in talk.couplets.size - count + 1..=talk.couplets.size {
+        not could_win_after(talk, kept)
+      }
+  }
+
   if winning_plea(talk) is some(plea) { return :end_on(plea) }
   var earlier = copy talk
   while not earlier.couplets.is_empty() {
+    invariant earlier.encounter == talk.encounter and earlier.couplets.is_prefix_of(talk.couplets)
+    invariant every kept in earlier.couplets.size..=talk.couplets.size {
+      not could_win_after(talk, kept)
+    }
+
     earlier.take_back()
+    prove can_still_win(earlier) == could_win_after(talk, earlier.couplets.size)
     if winning_plea(earlier) is not none { break }
   }
 
@@ -23,6 +41,15 @@ pub fn advise(talk: Conversation) -> Advice {
 
 pub spec fn can_still_win(talk: Conversation) -> Bool {
   is_winnable(talk.encounter.board, spoken(talk.couplets), talk.barred(), talk.breath_left())
+}
+
+// Whether there was still a sure win when just this many of the couplets had been spoken.
+pub spec fn could_win_after(talk: Conversation, count: Int) -> Bool {
+  require 0 <= count <= talk.couplets.size
+
+  (board, kept) = (talk.encounter.board, talk.couplets[..count])
+  barred = if kept.last() is some(last) { board.barred_after(last.plea) } else { none }
+  is_winnable(board, spoken(kept), barred, talk.encounter.breath - count)
 }
 
 pub spec fn is_sure(talk: Conversation, plea: Ending) -> Bool {
