@@ -18,6 +18,16 @@ pub fn tidy(typed: Str) -> Text {
 }
 
 pub fn meaning_of(word: Str, talk: Conversation, sounds: [Sound]) -> Meaning {
+  // While a conversation goes on, a word is offered in just the sounds that the rules allow.
+  claim if talk.outcome() is none and not word.is_empty() {
+    every plea: Ending {
+      (result is :sayable(offered) and offered.has(plea))
+        == (plea.word == word and talk.allows(plea))
+    }
+  }
+
+  claim if result is :sayable(offered) { not offered.is_empty() }
+
   if word.is_empty() { return :nothing }
   ways = talk.open_pleas().filter(plea => plea.word == word)
   if ways.is_empty() { :refused(refusal_of(word, talk, sounds)) } else { :sayable(ways) }
