@@ -72,11 +72,14 @@ fn winning_plea(talk: Conversation) -> Ending? {
 // so it doesn't take the search's word for what a win is.
 pub fn hints_win_a_prize(encounter: Encounter) -> Bool {
   claim result
+  claim terminates
+  claim never panics except ["deep recursion"]
 
   var talk = Conversation(encounter)
   loop {
     invariant talk.couplets.all(couplet => not couplet.gives_way())
     invariant can_still_win(talk)
+    decreases talk.breath_left()
 
     :end_on(plea) = advise(talk) else return false
     if not talk.speak(plea) { return false }

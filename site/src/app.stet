@@ -8,6 +8,9 @@ import ./satchel
 import ./sounds { Gift }
 import ./town
 
+// No screen can change what's saved, except by keeping a gift.
+claim never uses Storage.set except [satchel.keep]
+
 pub view Frame(children: view()) {
   <div class="frame light">
     <header class="masthead">

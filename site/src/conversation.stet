@@ -38,7 +38,11 @@ pub type Conversation { pub readonly encounter: Encounter, pub readonly couplets
     if couplet.gives_way() { at == @couplets.size - 1 }
   }
 
-pub fn Outcome.is_win(self) -> Bool { self is :gave(gift) and gift.is_prize }
+pub fn Outcome.is_win(self) -> Bool {
+  claim result == any prize: Gift { prize.is_prize and self == :gave(prize) }
+
+  self is :gave(gift) and gift.is_prize
+}
 
 pub fn Couplet.ends_on(self, word: Str) -> Bool { @plea.word == word or @reply.word == word }
 

@@ -17,6 +17,8 @@ fn write(pleas: [Ending]) -> Text {
 // Anyone can edit an address, so this stops at the first thing that couldn't have been said.
 pub fn replay(encounter: Encounter, text: Str) -> Conversation {
   spec parts = text.parts('-')
+  claim terminates
+  claim never panics except ["deep recursion"]
   claim result.encounter == encounter
   claim is_read_from(result, parts)
   claim is_stuck(result, parts)
