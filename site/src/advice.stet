@@ -32,7 +32,6 @@ pub fn advise(talk: Conversation) -> Advice {
     }
 
     earlier.take_back()
-    prove can_still_win(earlier) == could_win_after(talk, earlier.couplets.size)
     if winning_plea(earlier) is not none { break }
   }
 

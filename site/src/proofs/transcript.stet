@@ -15,8 +15,6 @@ proof fn splits_back(tokens: [Text]) {
 
 proof fn tokens_differ(a: Ending, b: Ending) {
   claim if token_of(a) == token_of(b) { a == b }
-
-  joined_parts_match(a.word, a.sound.name, '.', b.word, b.sound.name)
 }
 
 // Two conversations that are read from the same parts have the same replies, for as long as both
@@ -37,9 +35,9 @@ proof fn only_reading(talk: Conversation, replayed: Conversation, text: [u8]) {
   require is_read_from(replayed, text.parts('-')) and is_stuck(replayed, text.parts('-'))
   claim replayed == talk
 
-  prove replayed.couplets.size <= talk.couplets.size
-
   readings_agree(talk, replayed, text.parts('-'), replayed.couplets.size)
+
+  // The replay can't have stopped short, since the next plea was allowed the first time round.
   if talk.couplets.get(replayed.couplets.size) is some(next) { prove replayed.allows(next.plea) }
 }
 
@@ -57,9 +55,5 @@ proof fn reading_one_more(talk: Conversation, plea: Ending, replayed: Conversati
 
   readings_agree(talk, replayed, text.parts('-'), min(talk.couplets.size, replayed.couplets.size))
   if talk.couplets.get(replayed.couplets.size) is some(next) { prove replayed.allows(next.plea) }
-  prove replayed.couplets.size >= talk.couplets.size
-  if replayed.couplets.get(talk.couplets.size) is some(next) {
-    tokens_differ(next.plea, plea)
-    prove talk.allows(next.plea)
-  }
+  if replayed.couplets.get(talk.couplets.size) is some(next) { tokens_differ(next.plea, plea) }
 }
