@@ -27,27 +27,57 @@ Type one of your words, or tap it. It drops into a line of verse, and the offici
 
 ## The rules that it keeps
 
-These are proved, for every deal of words and every way of playing. The proofs are about calls that return.
+### Proved
+
+These hold for every deal of words and every way of playing.
 
 | Rule | Where |
 |-|-|
 | Every line that you choose is answered with an ending that has the same stored sound. | conversation.stet |
 | In those couplets, nobody ends on a word that either side has ended on, in any of its sounds. | conversation.stet |
-| A conversation never runs past its breath, or goes on after the official has given way. | conversation.stet |
+| An official who bars repeats never hears a sound twice running, and nothing else is ever barred. | conversation.stet |
+| A conversation never runs past its breath, or goes on after the official has given way. Until then, you can say any word of yours that isn't spent or barred. | conversation.stet |
 | An official gives way if no safe rhyme remains, and never otherwise. | conversation.stet |
-| Against your best play, no other safe reply would hold out longer than the one that's chosen. Replies that all outlast your breath count as equal. | conversation.stet, reply.stet |
+| The gift that's given is the one whose name the official ended on. Without one, you're out of breath just when it's all used, and lost for words just when you have breath but nothing that you may say. | conversation.stet |
+| Against your best play, no other safe reply would hold out longer than the one that's chosen. Replies that all outlast your breath count as equal, and a tie goes to the first. | conversation.stet, reply.stet |
 | Every encounter can be won whatever the official replies, and there's no sure win in fewer breaths. | encounter.stet |
-| Following the hints from the start wins any encounter. | advice.stet |
-| Adding a gift to your winnings never loses another. | winnings.stet |
+| A first deal or a rematch has only words that its official has lines for, and no more breaths than `most_breath`, which is set to six. | script.stet, officials.stet, rematch.stet |
+| Following the hints from the start wins any encounter. A hint to take couplets back goes far enough for a sure win, and no further. | advice.stet |
+| On the same deal, replaying what was written for the address gives back the same conversation, replies and all. | transcript.stet |
+| Speaking by way of the address adds just that couplet, or nothing if the word can't be said. Taking it back restores the conversation before. | transcript.stet |
+| A poem is its greeting, the prepared lines for each couplet in order, and once it's over, the farewell for the gift that was given or else the dismissal. | poem.stet |
+| A word is offered, typed or tapped, in just the sounds in which it can be said. | typing.stet, stock.stet |
+| Each sound lists its dealt words under those who may say them, with who spent them, how many evasions are left, and whether its gift is one line away. | stock.stet |
+| Adding a gift to your winnings gives it the new poem, and keeps every other gift and its poem. | winnings.stet |
 
-A deal only becomes an encounter if the proved search finds a win in it. These are only tested:
+The proofs stop in these places:
 
-- The six first deals pass that search, and rematches find new deals that do. If 500 tries found none, a rematch would repeat the first deal.
-- Each prepared line ends on the word that drops into it, and a finished poem has an opening and a closing couplet, whose endings repeat no others.
-- Which sound the Judge and the Mayor bar, and how many couplets a hint tells you to take back.
-- Everything on the page: typing, the words and counts on show, the address, saving and copying.
+- They're about calls that return. Replaying an address, however it's been edited, and playing by the hints are also proved to end without a panic, given enough stack and memory. Dealing and writing out a poem aren't.
+- They take the verse and its stored sounds as given.
+- They're about the plain functions. None says what a screen passes to them or draws, or what the browser keeps. The compiler does check that no screen changes what's saved except through `satchel.keep`.
 
-The search and the choice of reply are also compared with a slow model that plays every conversation out. Nothing but the writer's ear checks that the stored sounds are the right ones, that the fixed opening and closing couplets rhyme, or that the lines scan.
+### Checked as it runs
+
+- A deal only becomes an encounter if the proved search finds a win in it. A first deal that failed would panic, and if 500 tries found no rematch, it would repeat the first deal.
+- No word has a hyphen or a full stop, which the address puts between words. In the verse, such a word doesn't compile.
+
+### Only tested
+
+On all of the verse:
+
+- Every opening and closing couplet rhymes, and every word is in just those of its official's families that it rhymes with. Both are checked against dictionary.tests, so a new ending has to be added there too.
+- Each prepared line ends on the word that drops into it, and no fixed line shares its ending with another line of that official's.
+- Every word can be typed, whatever its capitals and punctuation. Each gift belongs to one official, and the prizes are those that the predicaments name.
+- The six first deals can be won, and only the Judge and the Mayor bar repeats.
+
+On samples:
+
+- First deals and rematches, played at random, end as whole poems whose couplets rhyme, with no ending twice.
+- Rematches find new deals, and a link to one goes on opening the same puzzle with the same replies. Each official's first twenty are recorded, and a few others. Adding, removing or reordering an official's words changes them, as does a change to the dealer.
+- The search and the choice of reply agree with a slow model that plays every conversation out.
+- Everything on the page: what's drawn, why a word is refused, the officials' moods, the address, saving and copying.
+
+Nothing but the writer's ear checks that the dictionary is right, that a line for a word with two sounds uses it in the right sense, or that the lines scan.
 
 ## The code
 
@@ -58,6 +88,7 @@ It's all in site/src.
 | The rules and the search | sounds, board, foresight, reply, encounter, conversation, advice |
 | The writing | verse/, script, officials, poem |
 | Other plain functions | rematch, typing, transcript, stock, mood, winnings |
+| Lemmas for the longer proofs | proofs/ |
 | The screens, and what's saved | app, town, meeting, anthology, satchel |
 | Their parts | stage, rhyme_book, manuscript, composer, controls, verdict, art/ |
 
