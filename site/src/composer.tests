@@ -15,6 +15,12 @@ test "a typed word drops into its line, and is answered once it's said" {
   expect tab.value("Your ending") == "" and tab.count(css(".draft")) == 0
 }
 
+test "a word can be typed as the speech bubbles write it, or in quotes" {
+  tab = open_tab("/meet/gatekeeper")
+  enter(tab, each("…tea!", "“tea”", "tea;"))
+  expect poem_endings(tab) == "late gate tea fee"
+}
+
 test "a word that can't be said is explained, and adds no line" {
   (word, complaint) = each(
     ("tea", "TEA is spent. Nobody may end on the same word twice."),
