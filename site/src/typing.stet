@@ -1,4 +1,6 @@
 // Makes sense of what the player has typed.
+import unicode
+
 import ./conversation { Conversation }
 import ./sounds { Ending, Sound }
 
@@ -7,11 +9,11 @@ pub type Refusal = spent | barred | officials_only | last_resort | unknown
 // A word that can be said has one ending for each way of saying it.
 pub type Meaning = nothing | sayable(List<Ending>) | refused(Refusal)
 
-// Capitals, spaces and the punctuation that ends a line make no difference.
+// Capitals, spaces and punctuation make no difference.
 pub fn tidy(typed: Str) -> Text {
   var word = ""
   for letter in typed.lower_ascii().chars {
-    if letter is not ' ' | '\u{a0}' | '.' | ',' | '!' | '?' { word.push_char(letter) }
+    if unicode.is_word_char(letter) { word.push_char(letter) }
   }
 
   word
