@@ -28,6 +28,14 @@ test "on a phone, tapping a word doesn't move the others or bring up the keyboar
   expect tab.bounding_box(css(".rhyme-book")) == before and not tab.is_focused("Your ending")
 }
 
+test "on a phone, a player who has scrolled back still sees the next reply" {
+  tab = open_tab("/meet/judge?said=news.ooz-jail.ail-queues.ooz")
+  tab.resize(390, 900)
+  tab.scroll_by(css(".ongoing"), 0.0, -1000.0)
+  tab.click("Say deduce, to rhyme with loose")
+  expect tab.bounding_box(css(".verses li:last-child")).overlaps(tab.bounding_box(css(".ongoing")))
+}
+
 test "clicking and typing at random breaks nothing" {
   set_time_limit(120s)
   tab = open_tab(each("/", "/meet/clerk", "/meet/judge?deal=3"))
