@@ -1,6 +1,6 @@
 import test_tabs { css, open_blank_tab, open_tab }
 
-import ./playing { poem_endings }
+import ./playing { enter, poem_endings }
 
 with test_tabs
 
@@ -28,12 +28,26 @@ test "on a phone, tapping a word doesn't move the others or bring up the keyboar
   expect tab.bounding_box(css(".rhyme-book")) == before and not tab.is_focused("Your ending")
 }
 
-test "on a phone, a player who has scrolled back still sees the next reply" {
-  tab = open_tab("/meet/judge?said=news.ooz-jail.ail-queues.ooz")
-  tab.resize(390, 900)
-  tab.scroll_by(css(".ongoing"), 0.0, -1000.0)
-  tab.click("Say deduce, to rhyme with loose")
-  expect tab.bounding_box(css(".verses li:last-child")).overlaps(tab.bounding_box(css(".ongoing")))
+type Change = tap_word | type_word | take_back | deal | go_back
+
+test "in a narrow window, any change to a poem that's scrolled back shows its latest line" {
+  set_time_limit(120s)
+  tab = open_tab("/meet/judge?said=news.ooz-jail.ail")
+  tab.resize(each(340, 900), 1000)
+  for change in Change.all {
+    tab.scroll_by(css(".ongoing"), 0.0, -1000.0)
+    match change {
+      :tap_word => tab.click("Say queues, to rhyme with shoes")
+      :type_word => enter(tab, "deduce")
+      :take_back => tab.click("Take it back")
+      :deal => tab.click("Deal new words")
+      :go_back => tab.back()
+    }
+
+    line = tab.bounding_box(css(".verses li:last-child"))
+    window = tab.bounding_box(css(".ongoing"))
+    expect window.y <= line.y and line.y + line.height <= window.y + window.height
+  }
 }
 
 test "clicking and typing at random breaks nothing" {
