@@ -30,6 +30,13 @@ view Meeting(official: Official, deal: Int?, edit said: Text = "") at "/meet/{of
   live talk = transcript.replay(@encounter, @said)
   live lines = poem.compose(official.script(), @talk)
 
+  // In a narrow window the poem scrolls. It's laid out from the bottom, so 0 is its latest line.
+  task show_latest_line {
+    restart on @talk
+
+    Window.scroll("poem", 0, 0)
+  }
+
   fn speak(plea: Ending) {
     @said = transcript.after_speaking(@talk, plea)
     if @talk.outcome() is some(:gave(gift)) { satchel.keep(Keepsake { gift, lines: @lines }) }
@@ -49,7 +56,7 @@ view Meeting(official: Official, deal: Int?, edit said: Text = "") at "/meet/{of
         <h1>"The {official.title}"</h1>
         <p class="predicament">{official.script().predicament}</p>
       </header>
-      <div role="log" class.ongoing={@talk.outcome() is none}>
+      <div id="poem" role="log" class.ongoing={@talk.outcome() is none}>
         <Verses lines={@lines} title={official.title} is_finished={@talk.outcome() is not none}/>
       </div>
       if @talk.outcome() is some(outcome) {
