@@ -1,15 +1,53 @@
 #!/usr/bin/env -S python3 -B
-"""A click on blank paper doesn't erase the poem while its verdict is waiting to appear."""
+"""No control can be pressed while it's out of sight, and each can be once the page has settled."""
 import tempfile
 
 from chromium import Browser, serve
 
+SCREENS = [
+    ("/", ".door"),
+    ("/anthology", ".cabinet"),
+    ("/meet/gatekeeper?said=knee.ee-three.ee-quay.ee-coat.oat", ".verdict"),
+    ("/meet/gatekeeper?said=tea.ee-quay.ee-knee.ee-three.ee", ".verdict.won"),
+    ("/meet/mayor?deal=31415&said=sows.owz", ".composer"),
+    ("/nowhere", ".notice"),
+]
+
+# Winds the animations forward by hand, so that the machine's speed makes no difference.
+FIND_FAULTS = """{
+  const settled = 5000, faults = new Set()
+  const opacity = element => element ? getComputedStyle(element).opacity * opacity(element.parentElement) : 1
+  const isSeen = control => opacity(control) > 0.25
+  const takesClicks = control => {
+    const box = control.getBoundingClientRect()
+    return control.contains(document.elementFromPoint(box.x + box.width / 2, box.y + box.height / 2))
+  }
+
+  for (let time = 0; time <= settled; time += 100) {
+    for (const animation of document.getAnimations()) animation.currentTime = time
+    for (const control of document.querySelectorAll("a, button:enabled, input")) {
+      if (!control.checkVisibility()) continue
+      const name = control.ariaLabel ?? control.textContent
+      if (takesClicks(control) && !isSeen(control)) faults.add(`${name} takes clicks unseen`)
+      if (!takesClicks(control) && time == settled) faults.add(`${name} can't be clicked`)
+      control.focus()
+      if (control.matches(":focus") && !isSeen(control)) faults.add(`${name} takes keys unseen`)
+      control.blur()
+    }
+  }
+
+  Array.from(faults)
+}"""
+
 site = serve()
 with tempfile.TemporaryDirectory(ignore_cleanup_errors=True) as profile, Browser(profile) as browser:
     browser.call("Animation.setPlaybackRate", playbackRate=0)
-    browser.visit(site + "/meet/gatekeeper?said=knee.ee-three.ee-quay.ee-coat.oat", ".verdict")
-    assert not browser.run("""{
-      for (const animation of document.getAnimations()) animation.currentTime = 1000
-      const button = document.querySelector(".verdict .primary"), box = button.getBoundingClientRect()
-      button.contains(document.elementFromPoint(box.x + box.width / 2, box.y + box.height / 2))
-    }"""), "Try again takes clicks before it's drawn"
+    for width in [390, 1280]:
+        browser.call(
+            "Emulation.setDeviceMetricsOverride",
+            width=width, height=4000, deviceScaleFactor=1, mobile=False,
+        )
+        for address, landmark in SCREENS:
+            browser.visit(site + address, landmark)
+            faults = browser.run(FIND_FAULTS)
+            assert not faults, f"{address}, {width} wide: {faults}"
