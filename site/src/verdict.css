@@ -16,4 +16,6 @@
 h2 { margin: 0; font-size: 1.4rem; line-height: 1.2 }
 p { margin: 0; line-height: 1.3 }
 
-@keyframes stamp { from { opacity: 0; scale: 0.8; rotate: -3deg } }
+/* While it waits for the poem to finish, it takes no clicks, and tabbing to a button shows it. */
+@keyframes stamp { from { opacity: 0; scale: 0.8; rotate: -3deg; pointer-events: none } }
+.verdict:has(:global(:focus)) { opacity: 1 !important }
