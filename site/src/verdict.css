@@ -16,6 +16,7 @@
 h2 { margin: 0; font-size: 1.4rem; line-height: 1.2 }
 p { margin: 0; line-height: 1.3 }
 
-/* While it waits for the poem to finish, it takes no clicks, and tabbing to a button shows it. */
-@keyframes stamp { from { opacity: 0; scale: 0.8; rotate: -3deg; pointer-events: none } }
-.verdict:has(:global(:focus)) { opacity: 1 !important }
+/* It's clipped away while it waits for the poem to finish, so that it takes no clicks. Animating
+   pointer-events would do too, but would move the page tests out of the simulated browser. */
+@keyframes stamp { from { opacity: 0; scale: 0.8; rotate: -3deg; clip-path: inset(50%) } }
+.verdict:has(:global(:focus)) { opacity: 1 !important; clip-path: none !important }
