@@ -3,7 +3,15 @@ import storage
 
 import ./winnings { Keepsake, Winnings }
 
-live saved = storage.slot("winnings", Winnings())
-pub live contents = @saved.value
+// Only the area `:unsent` outlasts a crash of the browser.
+live lasting = storage.slot("anthology", Winnings(), area: :unsent)
 
-pub fn keep(keepsake: Keepsake) { @saved.change(it => it.add(keepsake)) }
+// Older versions of the page know only this slot, so it may have gifts that the other lacks.
+live original = storage.slot("winnings", Winnings(), shows_notice: false)
+
+pub live contents = @original.value.updated_by(@lasting.value)
+
+pub fn keep(keepsake: Keepsake) {
+  @lasting.change(it => it.add(keepsake))
+  @original.change(it => it.add(keepsake))
+}

@@ -1,4 +1,4 @@
-import test_tabs { open_blank_tab }
+import test_tabs { open_blank_tab, open_tab }
 
 import ./playing { enter, poem_endings }
 
@@ -43,4 +43,29 @@ test "through wins, reloads and crashes, each gift keeps its latest poem" (
     tab.visit("/anthology")
     expect poem_endings(tab) == "{goat_poem} {eel_poem}".trim()
   }
+}
+
+test "either copy of the winnings is enough if the other can't be read" {
+  tab = open_tab("/meet/gatekeeper")
+  enter(tab, Win.goat.words)
+  if each(true, false) {
+    tab.store(:unsent, "anthology", "scribble")
+  } else {
+    tab.store(:local, "winnings", "scribble")
+  }
+
+  tab.visit("/anthology")
+  expect poem_endings(tab) == Win.goat.endings
+}
+
+test "a player is told if a gift can't be saved, and it's saved along with the next" {
+  tab = open_tab("/meet/gatekeeper")
+  tab.set_storage_full(true)
+  enter(tab, Win.goat.words)
+  expect tab.is_visible("Your changes couldn't be saved on this device.")
+  tab.set_storage_full(false)
+  tab.click("Try again")
+  enter(tab, "tea quay knee three")
+  tab.reload()
+  expect tab.is_visible("Anthology 2/16")
 }

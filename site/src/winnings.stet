@@ -36,6 +36,16 @@ pub fn Winnings.add(edit self, keepsake: Keepsake) {
   @keepsakes.push(keepsake)
 }
 
+pub fn Winnings.updated_by(self, newer: Winnings) -> Winnings {
+  // It has the gifts of both, and the newer poem for a gift that's in each.
+  claim every gift: Gift { result.has(gift) == (@has(gift) or newer.has(gift)) }
+  claim every gift: Gift {
+    result.poem_for(gift) == if newer.has(gift) { newer.poem_for(gift) } else { @poem_for(gift) }
+  }
+
+  Winnings { keepsakes: newer.keepsakes + @keepsakes.filter(kept => not newer.has(kept.gift)) }
+}
+
 pub fn Winnings.poem_for(self, gift: Gift) -> List<Line>? {
   claim (result is not none) == @has(gift)
 
