@@ -10,38 +10,28 @@ table Win     | official: Str | words: Str         | endings: Str {
   eel         | "ferrywoman"  | "deal meal"        | "stare there deal wheel meal eel sleeve leave"
 }
 
-type Event = win(Win) | reload | crash
-
 const old_save =
   `{"keepsakes":[{"gift":"goat","lines":[{"speaker":"official","text":"My goat."}]}]}`
 
-test "through wins, reloads and crashes, each gift keeps its latest poem" (
-  has_played_before: Bool,
-  events: [Event; 4],
-) {
+test "through wins, reloads and crashes, each gift keeps its latest poem" {
   set_time_limit(120s)
-  on_disk: Text? = if has_played_before { old_save } else { none }
-  var goat_poem = if has_played_before { "goat" } else { "" }, eel_poem = ""
+  on_disk: Text? = if each(false, true) { old_save } else { none }
+  var goat_poem = if on_disk is none { "" } else { "goat" }, eel_poem = ""
   tab = open_blank_tab()
   tab.store(:local, "winnings", on_disk)
-  tab.visit("/anthology")
-  for happening in events {
-    match happening {
-      :win(win) => {
-        tab.visit("/meet/{win.official}")
-        enter(tab, win.words)
-        if win == :eel { eel_poem = win.endings } else { goat_poem = win.endings }
-      }
-      :reload => tab.reload()
-      // A crash undoes the latest writes to `:local`. test/crash.py kills a real browser.
-      :crash => {
-        for name in tab.stored_keys(:local) { tab.store(:local, name, none) }
-        tab.store(:local, "winnings", on_disk)
-      }
-    }
-
+  for win in [each(Win.all), each(Win.all)] {
+    tab.visit("/meet/{win.official}")
+    enter(tab, win.words)
+    if win == :eel { eel_poem = win.endings } else { goat_poem = win.endings }
+    collected = "{goat_poem} {eel_poem}"
     tab.visit("/anthology")
-    expect poem_endings(tab) == "{goat_poem} {eel_poem}".trim()
+    expect poem_endings(tab) == collected.trim()
+
+    // A crash undoes the latest writes to `:local`. test/crash.py kills a real browser.
+    for name in tab.stored_keys(:local) { tab.store(:local, name, none) }
+    tab.store(:local, "winnings", on_disk)
+    tab.reload()
+    expect poem_endings(tab) == collected.trim()
   }
 }
 
