@@ -18,6 +18,8 @@ const least_breath = 4
 // The same number always gives the same encounter, so a rematch can be reloaded or shared.
 pub fn numbered(official: Official, number: Int) -> Encounter {
   claim official.script().fits(result.board) and result.breath <= most_breath
+  claim terminates
+  claim never panics except ["deep recursion", Official.first_encounter]
 
   var rng = random.new(number)
   var fallback: Encounter? = none
@@ -60,6 +62,8 @@ fn shuffled_deal(script: Script, edit rng: random.Rng) -> Deal {
 fn is_obvious(encounter: Encounter) -> Bool {
   var talk = Conversation(encounter)
   loop {
+    decreases talk.breath_left()
+
     if talk.outcome() is some(outcome) { return outcome.is_win() }
     greediest = talk.open_pleas()
       .max_by(plea => (plea.sound.gift.is_prize, encounter.board.evasions.has(plea)))
