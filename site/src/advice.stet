@@ -87,3 +87,17 @@ pub fn hints_win_a_prize(encounter: Encounter) -> Bool {
     if talk.outcome() is some(outcome) { return outcome.is_win() }
   }
 }
+
+// An official never throws a game away, so a hint that says "you can't win from here" is right.
+// This too speaks through the real conversation.
+pub fn lost_stays_lost(talk: Conversation, plea: Ending) -> Bool {
+  claim result
+
+  var next = copy talk
+  if advise(talk) is :end_on(_) or not next.speak(plea) { return true }
+  prove not is_winning(talk.encounter.board, spoken(talk.couplets), plea, talk.breath_left() - 1)
+  prove next.couplets.last() is some(last) and if last.gives_way() { not plea.sound.gift.is_prize }
+  prove if next.outcome() is some(:gave(gift)) { gift == plea.sound.gift }
+  prove next.couplets.last() is some(last) and if not last.gives_way() { not can_still_win(next) }
+  if next.outcome() is some(outcome) { not outcome.is_win() } else { advise(next) is :take_back(_) }
+}
