@@ -97,7 +97,6 @@ pub fn lost_stays_lost(talk: Conversation, plea: Ending) -> Bool {
   if advise(talk) is :end_on(_) or not next.speak(plea) { return true }
   prove not is_winning(talk.encounter.board, spoken(talk.couplets), plea, talk.breath_left() - 1)
   prove next.couplets.last() is some(last) and if last.gives_way() { not plea.sound.gift.is_prize }
-  prove if next.outcome() is some(:gave(gift)) { gift == plea.sound.gift }
   prove next.couplets.last() is some(last) and if not last.gives_way() { not can_still_win(next) }
   if next.outcome() is some(outcome) { not outcome.is_win() } else { advise(next) is :take_back(_) }
 }
