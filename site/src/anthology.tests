@@ -44,6 +44,15 @@ test "a gift's poem stays as it was won, through a take-back, a loss and another
     == "late gate coat moat throat goat hat that stare there deal wheel meal eel sleeve leave"
 }
 
+test "a gift from a rematch is kept, with that rematch's poem" {
+  tab = open_tab("/meet/mayor?deal=31415&said=sows.owz-froze.ohz-spouse.owss-bows.ohz")
+  enter(tab, "verbose nose")
+  tab.click("Anthology 1/16")
+  expect poem_endings(tab)
+    == "curse verse sows browse froze suppose spouse grouse bows rows verbose morose nose prose "
+      + "time rhyme"
+}
+
 test "a finished poem can be copied, there and then or from the anthology" {
   tab = open_tab("/meet/gatekeeper")
   enter(tab, "coat throat")

@@ -38,6 +38,6 @@ test "a player who is lost for words can ask where it went wrong" {
 
 test "there's no hint once a gift has been given" {
   tab = open_tab("/meet/gatekeeper")
-  enter(tab, "coat throat")
+  enter(tab, each("coat throat", "tea quay knee three"))
   expect tab.is_disabled("Hint")
 }
