@@ -9,10 +9,21 @@ It's written in Stet, whose pages are experimental, and has only been tried in C
 
     stet run --watch    # serves it on port 8080
     stet prove
-    stet test
+    stet test --scripts # the scripts in site/test need Python and Chromium
     stet release        # writes the site to site/dist
 
 A host has to serve the site at its top, and answer addresses such as /meet/judge with index.html.
+
+## Questions for the owner
+
+The spec doesn't settle these. Changing any of the first four would change what existing links open.
+
+1. **Should links carry a version?** They don't, so new verse, a new dealer or a new choice of reply would open other puzzles and poems from old links. The tests notice that.
+2. **What does an official hold out against?** Today it's only a prize, and only for the breath that you have left. After HOW and ALLOW, the Clerk says BOW and can be made to give up the crow, which BROW would have kept. Ties could go to the reply that keeps every gift longest, which would make booby prizes harder to collect.
+3. **Should BLOUSE rhyme with MOUSE?** It does in America, but in Britain it rhymes with COWS, another of the Mayor's sounds. LOUSE could take its place.
+4. **Should the Gatekeeper's rematches be harder?** Each of the first thousand is won by going straight for KEY, shared words first. A word with two sounds might change that.
+5. **Should more poems be kept?** Winning a gift again replaces its poem. A poem that won nothing isn't saved, and Back doesn't undo Try again or Start over. The anthology could keep every finished poem.
+6. **What should a friend's winning link say?** It says "You have won", and adds nothing to your anthology. It could award the gift, or say that the win isn't yours.
 
 ## How to play
 
@@ -39,20 +50,23 @@ These hold for every deal of words and every way of playing.
 | A conversation never runs past its breath, or goes on after the official has given way. Until then, you can say any word of yours that isn't spent or barred. | conversation.stet |
 | An official gives way if no safe rhyme remains, and never otherwise. | conversation.stet |
 | The gift that's given is the one whose name the official ended on. Without one, you're out of breath just when it's all used, and lost for words just when you have breath but nothing that you may say. | conversation.stet |
-| Against your best play, no other safe reply would hold out longer than the one that's chosen. Replies that all outlast your breath count as equal, and a tie goes to the first. | conversation.stet, reply.stet |
+| Against your best play, no other safe reply would keep a prize from you for longer than the one that's chosen. Booby prizes don't count. Replies that all outlast your breath count as equal, and a tie goes to the first. | conversation.stet, reply.stet |
 | Every encounter can be won whatever the official replies, and there's no sure win in fewer breaths. | encounter.stet |
 | A first deal or a rematch has only words that its official has lines for, and no more breaths than `most_breath`, which is set to six. | script.stet, officials.stet, rematch.stet |
 | Following the hints from the start wins any encounter. A hint to take couplets back goes far enough for a sure win, and no further. | advice.stet |
+| Once a hint says that you can't win, no word wins or makes a win possible again. | advice.stet |
 | On the same deal, replaying what was written for the address gives back the same conversation, replies and all. | transcript.stet |
 | Speaking by way of the address adds just that couplet, or nothing if the word can't be said. Taking it back restores the conversation before. | transcript.stet |
 | A poem is its greeting, the prepared lines for each couplet in order, and once it's over, the farewell for the gift that was given or else the dismissal. | poem.stet |
 | A word is offered, typed or tapped, in just the sounds in which it can be said. | typing.stet, stock.stet |
 | Each sound lists its dealt words under those who may say them, with who spent them, how many evasions are left, and whether its gift is one line away. | stock.stet |
 | Adding a gift to your winnings gives it the new poem, and keeps every other gift and its poem. | winnings.stet |
+| Putting the two saved copies of your winnings together loses no gift. | winnings.stet |
 
 The proofs stop in these places:
 
-- They're about calls that return. Replaying an address, however it's been edited, and playing by the hints are also proved to end without a panic, given enough stack and memory. Dealing and writing out a poem aren't.
+- They're about calls that return. Replaying an address, however it's been edited, and playing by the hints are also proved to end without a panic, given enough stack and memory. So is dealing a rematch, provided that the first deal can be won. Writing out a poem isn't.
+- After a gift, a hint could name a word that can't be said. The page turns Hint off then, which is only tested.
 - They take the verse and its stored sounds as given.
 - They're about the plain functions. None says what a screen passes to them or draws, or what the browser keeps. The compiler does check that no screen changes what's saved except through `satchel.keep`.
 
@@ -76,6 +90,8 @@ On samples:
 - Rematches find new deals, and a link to one goes on opening the same puzzle with the same replies. Each official's first twenty are recorded, and a few others. Adding, removing or reordering an official's words changes them, as does a change to the dealer.
 - The search and the choice of reply agree with a slow model that plays every conversation out.
 - Everything on the page: what's drawn, why a word is refused, the officials' moods, the address, saving and copying.
+- A gift and its poem outlast a crash of the browser.
+- No control can be pressed before it shows, and a narrow window scrolls to each new line.
 
 Nothing but the writer's ear checks that the dictionary is right, that a line for a word with two sounds uses it in the right sense, or that the lines scan.
 

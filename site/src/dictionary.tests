@@ -3,6 +3,7 @@
 // rhymes with nothing: say it aloud, and add it to the row for each way of saying it.
 
 // Each row has a sound in British English, from the last stressed vowel on, and its words.
+// BLOUSE is an exception: it has its American sound here, and in Britain it rhymes with COWS.
 const rows: List<(Text, Text)> = [
   ("æd", "add had"),
   ("æt", "hat that"),
