@@ -14,17 +14,6 @@ It's written in Stet, whose pages are experimental, and has only been tried in C
 
 A host has to serve the site at its top, and answer addresses such as /meet/judge with index.html.
 
-## Questions for the owner
-
-The spec doesn't settle these. Changing any of the first four would change what existing links open.
-
-1. **Should links carry a version?** They don't, so new verse, a new dealer or a new choice of reply would open other puzzles and poems from old links. The tests notice that.
-2. **What does an official hold out against?** Today it's only a prize, and only for the breath that you have left. After HOW and ALLOW, the Clerk says BOW and can be made to give up the crow, which BROW would have kept. Ties could go to the reply that keeps every gift longest, which would make booby prizes harder to collect.
-3. **Should BLOUSE rhyme with MOUSE?** It does in America, but in Britain it rhymes with COWS, another of the Mayor's sounds. LOUSE could take its place.
-4. **Should the Gatekeeper's rematches be harder?** Each of the first thousand is won by going straight for KEY, shared words first. A word with two sounds might change that.
-5. **Should more poems be kept?** Winning a gift again replaces its poem. A poem that won nothing isn't saved, and Back doesn't undo Try again or Start over. The anthology could keep every finished poem.
-6. **What should a friend's winning link say?** It says "You have won", and adds nothing to your anthology. It could award the gift, or say that the win isn't yours.
-
 ## How to play
 
 Type one of your words, or tap it. It drops into a line of verse, and the official answers with a rhyme. Every word in play is on show: some are yours, some are theirs, and a shared one goes to whoever says it first.
@@ -37,6 +26,14 @@ Type one of your words, or tap it. It drops into a line of verse, and the offici
 - The **anthology** keeps each of the 16 gifts in your browser, with the latest poem that got it. A conversation is kept in the page's address, so you can reload it or send it to a friend.
 
 ## The rules that it keeps
+
+### Settled by the owner
+
+- Today's links carry no version, and must go on opening the same puzzle and poem. Any new kind of deal will get links of its own.
+- An official holds out only against prizes, within the breath that's left. A booby prize is a way to be rid of you, so it isn't guarded.
+- BLOUSE stays, with its American sound.
+- The Gatekeeper is the first lesson, and his rematches may stay easy.
+- The anthology keeps one poem for each gift, the latest.
 
 ### Proved
 
