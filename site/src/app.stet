@@ -7,9 +7,13 @@ import ./meeting
 import ./satchel
 import ./sounds { Gift }
 import ./town
+import ./transcript
 
 // No screen can change what's saved, except by keeping a gift.
 claim never uses Storage.set except [satchel.keep]
+
+// A gift is only kept when the player speaks, so opening a link can't change the anthology.
+claim before satchel.keep(_) { transcript.after_speaking called }
 
 pub view Frame(children: view()) {
   <div class="frame light">
