@@ -24,6 +24,7 @@ Type one of your words, or tap it. It drops into a line of verse, and the offici
 - The Judge and the Mayor won't hear the same sound in two couplets running.
 - **Hint** and **Take it back** are free, and you can meet the officials in any order. **Deal new words** makes a new puzzle from the same official's verse.
 - The **anthology** keeps each of the 16 gifts in your browser, with the latest poem that got it. A conversation is kept in the page's address, so you can reload it or send it to a friend.
+- **Opening a link** never changes your anthology. If a conversation ends in a gift that your anthology lacks, the verdict names it, says that it isn't yours yet, and offers the same deal from the start. Saying the last line yourself earns the gift, however the earlier lines got there. A copied poem is in its speaker's voice, title and all, whoever copies it.
 
 ## The rules that it keeps
 
@@ -59,13 +60,14 @@ These hold for every deal of words and every way of playing.
 | Each sound lists its dealt words under those who may say them, with who spent them, how many evasions are left, and whether its gift is one line away. | stock.stet |
 | Adding a gift to your winnings gives it the new poem, and keeps every other gift and its poem. | winnings.stet |
 | Putting the two saved copies of your winnings together loses no gift. | winnings.stet |
+| No screen keeps a gift except in the step where you say a word, so opening a link keeps none. | app.stet |
 
 The proofs stop in these places:
 
 - They're about calls that return. Replaying an address, however it's been edited, and playing by the hints are also proved to end without a panic, given enough stack and memory. So is dealing a rematch, provided that the first deal can be won. Writing out a poem isn't.
 - After a gift, a hint could name a word that can't be said. The page turns Hint off then, which is only tested.
 - They take the verse and its stored sounds as given.
-- They're about the plain functions. None says what a screen passes to them or draws, or what the browser keeps. The compiler does check that no screen changes what's saved except through `satchel.keep`.
+- Apart from the last, they're about the plain functions. None says what a screen passes to them or draws, or what the browser keeps. The compiler does check that no screen changes what's saved except through `satchel.keep`.
 
 ### Checked as it runs
 
@@ -79,6 +81,7 @@ On all of the verse:
 - Every opening and closing couplet rhymes, and every word is in just those of its official's families that it rhymes with. Both are checked against dictionary.tests, so a new ending has to be added there too.
 - Each prepared line ends on the word that drops into it, and no fixed line shares its ending with another line of that official's.
 - Every word can be typed, whatever its capitals and punctuation. Each gift belongs to one official, and the prizes are those that the predicaments name.
+- A link to each gift calls it yours just when your anthology has it.
 - The six first deals can be won, and only the Judge and the Mayor bar repeats.
 
 On samples:

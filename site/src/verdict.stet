@@ -3,9 +3,12 @@ import ./conversation { Outcome }
 import ./manuscript { CopyButton }
 import ./officials { Official }
 import ./poem { Line }
+import ./satchel
 
 pub view Verdict(official: Official, outcome: Outcome, lines: [Line], on.retry) {
-  (headline, detail) = announce(outcome, official.title)
+  // A link can end in a gift too, and only the anthology says whether it's the player's own.
+  lacks_gift = outcome is :gave(gift) and not satchel.contents.has(gift)
+  (headline, detail) = announce(outcome, official.title, lacks_gift)
 
   <div
     id="verdict"
@@ -18,7 +21,9 @@ pub view Verdict(official: Official, outcome: Outcome, lines: [Line], on.retry) 
       <h2>{headline}</h2>
       <p>{detail}</p>
     </div>
-    if not outcome.is_win() {
+    if lacks_gift {
+      <button class="primary" on.click={on.retry()}>"Play it from the start"</button>
+    } else if not outcome.is_win() {
       <button class="primary" on.click={on.retry()}>"Try again"</button>
     } else if official.next() is some(next) {
       <a class="button primary" href="/meet/{next.name}">"On to the {next.title}"</a>
@@ -33,10 +38,18 @@ pub view Verdict(official: Official, outcome: Outcome, lines: [Line], on.retry) 
   </div>
 }
 
-fn announce(outcome: Outcome, title: Str) -> (Text, Text) {
+fn announce(outcome: Outcome, title: Str, lacks_gift: Bool) -> (Text, Text) {
   match outcome {
-    :gave(gift) if gift.is_prize => ("Cornered!", "You have won {gift.described}.")
-    :gave(gift) => ("Fobbed off!", "Wrong corner. Still, you may keep {gift.described}.")
+    :gave(gift) => {
+      headline = if gift.is_prize { "Cornered!" } else { "Fobbed off!" }
+      if lacks_gift {
+        (headline, "This poem won {gift.described}, but that gift isn’t yours yet.")
+      } else if gift.is_prize {
+        (headline, "You have won {gift.described}.")
+      } else {
+        (headline, "Wrong corner. Still, you may keep {gift.described}.")
+      }
+    }
     :out_of_breath => ("Out of breath", "The {title} outlasted you. There is a way, though.")
     :out_of_words =>
       ("Lost for words", "You have nothing left that you may say. Keep a word in hand.")
