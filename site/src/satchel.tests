@@ -1,4 +1,4 @@
-import test_tabs { open_blank_tab, open_tab }
+import test_tabs { BrowserTab, css, open_blank_tab, open_tab }
 
 import ./playing { enter, poem_endings }
 
@@ -58,4 +58,28 @@ test "a player is told if a gift can't be saved, and it's saved along with the n
   enter(tab, "tea quay knee three")
   tab.reload()
   expect tab.is_visible("Anthology 2/16")
+}
+
+fn warns(tab: BrowserTab) -> Bool {
+  tab.has_text(css("main"), "Your saved gifts couldn’t be read")
+}
+
+fn looks_new(tab: BrowserTab) -> Bool { tab.has_text(css("main"), "very blank page") }
+
+test "a damaged anthology says so, until another gift is saved" {
+  tab = open_tab("/anthology")
+  expect looks_new(tab) and not warns(tab)
+  tab.click("Face the Gatekeeper")
+  enter(tab, Win.goat.words)
+  damaged = (tab.stored(:local, "winnings") else "").replace(`"goat"`, `"gnat"`)
+  tab.store(:local, "winnings", damaged)
+  tab.store(:unsent, "anthology", damaged)
+  tab.visit("/anthology")
+  expect warns(tab) and not looks_new(tab)
+
+  tab.click("Face the Gatekeeper")
+  enter(tab, "tea quay knee three")
+  tab.click("Anthology 1/16")
+  expect poem_endings(tab) == "late gate tea fee quay brie knee decree three key twice mice"
+  expect not warns(tab) and not looks_new(tab)
 }
