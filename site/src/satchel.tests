@@ -1,4 +1,4 @@
-import test_tabs { BrowserTab, css, open_blank_tab, open_tab }
+import test_tabs { BrowserTab, TabStorageArea, css, open_blank_tab, open_tab }
 
 import ./playing { enter, poem_endings }
 
@@ -82,4 +82,65 @@ test "a damaged anthology says so, until another gift is saved" {
   tab.click("Anthology 1/16")
   expect poem_endings(tab) == "late gate tea fee quay brie knee decree three key twice mice"
   expect not warns(tab) and not looks_new(tab)
+}
+
+table SavedCopy | is_readable: Bool | text: Str? {
+  missing       | false             | none
+  whole         | true              | old_save
+  no_gifts      | true              | `{"keepsakes":[]}`
+  wiped         | false             | ""
+  cut_short     | false             | `{"keepsakes":[{"gift":"go`
+  unknown_gift  | false             | `{"keepsakes":[{"gift":"gnat","lines":[]}]}`
+  misnamed_list | false             | `{"keepsnakes":[{"gift":"goat","lines":[]}]}`
+}
+
+fn is_stored(tab: BrowserTab, area: TabStorageArea, text: Str) -> Bool {
+  tab.stored_keys(area).any(key => tab.stored(area, key) == text)
+}
+
+test "the anthology warns just when something is saved and no copy can be read" {
+  set_time_limit(120s)
+  copies = [each(SavedCopy.all), each(SavedCopy.all)]
+  tab = open_tab("/anthology")
+  tab.store(:unsent, "anthology", copies[0].text)
+  tab.store(:local, "winnings", copies[1].text)
+  if each(false, true) { tab.reload() }
+  is_lost = copies.any(saved => saved != :missing) and not copies.any(saved => saved.is_readable)
+  expect warns(tab) == is_lost
+  expect looks_new(tab) == (not is_lost and not copies.has(:whole))
+  expect poem_endings(tab) == if copies.has(:whole) { "goat" } else { "" }
+}
+
+test "after any damage, however often, the next gift is saved and nothing unread is destroyed" {
+  set_time_limit(120s)
+  first = each(SavedCopy.all.filter(saved => not saved.is_readable)).text else return
+  damages: List<Text> = [first, "scribble", "more scribble"]
+  stays_open = each(false, true)
+  tab = open_tab("/anthology")
+  for damaged in damages {
+    tab.store(:unsent, "anthology", damaged)
+    tab.store(:local, "winnings", damaged)
+    if not stays_open { tab.reload() }
+    expect warns(tab)
+    tab.click("Cornered by a Rhyme")
+    tab.click("Face the Gatekeeper")
+    enter(tab, Win.goat.words)
+    tab.visit("/anthology")
+    expect poem_endings(tab) == Win.goat.endings and not warns(tab)
+  }
+
+  for damaged in damages {
+    expect is_stored(tab, :unsent, damaged) and is_stored(tab, :local, damaged)
+  }
+}
+
+test "a gift that couldn't be saved neither ends the warning nor starts it" {
+  other = each(SavedCopy.missing, SavedCopy.whole, SavedCopy.cut_short)
+  tab = open_tab("/meet/gatekeeper")
+  tab.store(:unsent, "anthology", other.text)
+  tab.store(:local, "winnings", "scribble")
+  tab.set_storage_full(true)
+  enter(tab, "brie coat throat")
+  tab.click("Anthology 1/16")
+  expect warns(tab) != other.is_readable and is_stored(tab, :local, "scribble")
 }
