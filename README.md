@@ -25,6 +25,7 @@ Type one of your words, or tap it. It drops into a line of verse, and the offici
 - **Hint** and **Take it back** are free, and you can meet the officials in any order. **Deal new words** makes a new puzzle from the same official's verse.
 - The **anthology** keeps each of the 16 gifts in your browser, with the latest poem that got it. A conversation is kept in the page's address, so you can reload it or send it to a friend.
 - **Opening a link** never changes your anthology. If a conversation ends in a gift that your anthology lacks, the verdict names it, says that it isn't yours yet, and offers the same deal from the start. Saying the last line yourself earns the gift, however the earlier lines got there. A copied poem is in its speaker's voice, title and all, whoever copies it.
+- The anthology is saved twice, and either copy is enough. If something is saved but **no copy can be read**, the anthology says so until another gift is saved. You can still play, and the unread text is kept in the browser's storage, under keys with ".unread" in them.
 
 ## The rules that it keeps
 
@@ -91,6 +92,7 @@ On samples:
 - The search and the choice of reply agree with a slow model that plays every conversation out.
 - Everything on the page: what's drawn, why a word is refused, the officials' moods, the address, saving and copying.
 - A gift and its poem outlast a crash of the browser.
+- The anthology warns just when no saved copy can be read, and the next save destroys none of them.
 - No control can be pressed before it shows, and a narrow window scrolls to each new line.
 
 Nothing but the writer's ear checks that the dictionary is right, that a line for a word with two sounds uses it in the right sense, or that the lines scan.

@@ -19,13 +19,21 @@ view Anthology() at "/anthology" in Frame {
     <div class="cabinet">
       for gift in Gift.all { <Trophy gift={gift}/> }
     </div>
-    if satchel.contents.count() == 0 {
+    if satchel.is_unreadable or satchel.contents.count() == 0 {
       <div class="notice paper">
-        <p>
-          "There is nothing in here but a very blank page."
-          <br/>
-          "Go and put an official or two in a rage."
-        </p>
+        if satchel.is_unreadable {
+          <p role="alert">
+            <strong>"Your saved gifts couldn’t be read."</strong>
+            <br/>
+            "What was saved hasn’t been erased, and you can still play for more."
+          </p>
+        } else {
+          <p>
+            "There is nothing in here but a very blank page."
+            <br/>
+            "Go and put an official or two in a rage."
+          </p>
+        }
         <a class="button primary" href="/meet/gatekeeper">"Face the Gatekeeper"</a>
       </div>
     }

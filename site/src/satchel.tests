@@ -104,8 +104,9 @@ test "the anthology warns just when something is saved and no copy can be read" 
   tab = open_tab("/anthology")
   tab.store(:unsent, "anthology", copies[0].text)
   tab.store(:local, "winnings", copies[1].text)
-  if each(false, true) { tab.reload() }
   is_lost = copies.any(saved => saved != :missing) and not copies.any(saved => saved.is_readable)
+  expect warns(tab) == is_lost
+  tab.reload()
   expect warns(tab) == is_lost
   expect looks_new(tab) == (not is_lost and not copies.has(:whole))
   expect poem_endings(tab) == if copies.has(:whole) { "goat" } else { "" }

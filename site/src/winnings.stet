@@ -20,6 +20,16 @@ pub Winnings is Json
 
 pub fn Winnings.new() -> Winnings { Winnings {} }
 
+// Every save has its list. Text that lacks one is damaged, though it would decode as no winnings.
+pub fn Winnings.from_saved(text: Str) -> Winnings? {
+  if json.try_decode<Listed>(text) is none { return none }
+  json.try_decode<Winnings>(text)
+}
+
+data Listed { keepsakes: List<Keepsake> }
+
+Listed is Json
+
 pub fn Winnings.has(self, gift: Gift) -> Bool { @keepsakes.any(kept => kept.gift == gift) }
 
 pub fn Winnings.add(edit self, keepsake: Keepsake) {
