@@ -3,15 +3,7 @@
 import tempfile
 
 from chromium import Browser, serve
-
-SCREENS = [
-    ("/", ".door"),
-    ("/anthology", ".cabinet"),
-    ("/meet/gatekeeper?said=knee.ee-three.ee-quay.ee-coat.oat", ".verdict"),
-    ("/meet/gatekeeper?said=tea.ee-quay.ee-knee.ee-three.ee", ".verdict.won"),
-    ("/meet/mayor?deal=31415&said=sows.owz", ".composer"),
-    ("/nowhere", ".notice"),
-]
+from screens import tour
 
 # Winds the animations forward by hand, so that the machine's speed makes no difference.
 FIND_FAULTS = """{
@@ -42,12 +34,6 @@ FIND_FAULTS = """{
 site = serve()
 with tempfile.TemporaryDirectory(ignore_cleanup_errors=True) as profile, Browser(profile) as browser:
     browser.call("Animation.setPlaybackRate", playbackRate=0)
-    for width in [390, 1280]:
-        browser.call(
-            "Emulation.setDeviceMetricsOverride",
-            width=width, height=4000, deviceScaleFactor=1, mobile=False,
-        )
-        for address, landmark in SCREENS:
-            browser.visit(site + address, landmark)
-            faults = browser.run(FIND_FAULTS)
-            assert not faults, f"{address}, {width} wide: {faults}"
+    for screen in tour(browser, site):
+        faults = browser.run(FIND_FAULTS)
+        assert not faults, f"{screen}: {faults}"
