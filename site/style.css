@@ -34,7 +34,7 @@ html, body { background: var(--night) }
 
 .frame { min-height: 100dvh; background: var(--night); color: var(--paper) }
 .frame :focus-visible { outline: 3px solid var(--gold); outline-offset: 2px }
-.frame .paper :focus-visible { outline-color: var(--visitor) }
+.frame :is(.paper, .toast) :focus-visible { outline-color: var(--visitor) }
 
 .masthead {
   display: flex;

@@ -41,6 +41,7 @@
     padding-top: 0.5rem;
     mask: linear-gradient(transparent, #000 0.5rem);
   }
+  #poem:focus-visible { mask: none; outline-offset: 0 } /* The mask would hide the ring. */
   .manuscript { align-self: stretch; min-height: 0; padding-block: 0.6rem }
   .manuscript header { margin-bottom: 0.2rem; padding-bottom: 0.4rem }
   .manuscript h1 { font-size: 1.3rem }
