@@ -50,3 +50,28 @@ test "a word with two sounds waits for the player to choose one" {
   expect poem_endings(tab) == "sixteen seen bow no" and tab.is_focused("Your ending")
   expect words_in(tab, ".complaint") == ""
 }
+
+test "the opening couplet's endings are spent, but only with the official who said it" {
+  spent = "is spent. Nobody may end on the same word twice."
+  (official, word, complaint, breath) = each(
+    ("gatekeeper", "late", "LATE {spent}", 4),
+    ("gatekeeper", "gate", "GATE {spent}", 4),
+    ("mayor", "verse", "VERSE {spent}", 6),
+    (
+      "gatekeeper",
+      "hat",
+      "You have no line for HAT. Choose one of your own words, or a shared one.",
+      4,
+    ),
+    (
+      "gatekeeper",
+      "verse",
+      "You have no line for VERSE. Choose one of your own words, or a shared one.",
+      4,
+    ),
+  )
+  tab = open_tab("/meet/{official}")
+  enter(tab, word)
+  expect words_in(tab, ".complaint") == complaint
+  expect words_in(tab, ".breath") == "{breath} breaths left"
+}
