@@ -47,6 +47,17 @@ const rows: List<(Text, Text)> = [
   ("ʌf", "enough rough"),
 ]
 
+pub fn all_words() -> List<Text> {
+  var words = List<Text>()
+  for row in rows {
+    for word in row.1.words() {
+      if not words.has(word) { words.push(word) }
+    }
+  }
+
+  words
+}
+
 pub fn sounds_of(word: Str) -> List<Text> {
   rows.filter(row => row.1.words().list().has(word)).map(row => row.0)
 }

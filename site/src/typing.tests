@@ -1,6 +1,8 @@
 import unicode
 
+import ./dictionary
 import ./officials { Official }
+import ./poem
 
 test "every word of the verse can be typed, in capitals or with punctuation" {
   for word in each(Official.all).script().words() {
@@ -18,5 +20,22 @@ test "any punctuation or space round a word is ignored, and no letter or digit i
     word = tidy("{mark}tea{mark}")
     if kind[0] is 'P' | 'Z' { expect word == "tea" }
     if kind[0] == 'L' or kind == "Nd" { expect word.char_count() == 5 }
+  }
+}
+
+test "at every turn, the spent words are just those that the poem's lines end on" (
+  official: Official,
+  choices: [u8; 6],
+) {
+  set_time_limit(120s)
+  (script, words) = (official.script(), dictionary.all_words())
+  var talk = Conversation(official.first_encounter())
+  for choice in choices {
+    if talk.outcome() is not none { break }
+    endings = poem.compose(script, talk).map(line => tidy(line.parts().1))
+    spent = words.filter(word => meaning_of(word, talk, script.sounds()) == :refused(:spent))
+    expect spent.sorted() == endings.sorted()
+    open = talk.open_pleas()
+    expect talk.speak(open[Int(choice) % open.size])
   }
 }
