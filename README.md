@@ -19,7 +19,7 @@ A host has to serve the site at its top, and answer addresses such as /meet/judg
 Type one of your words, or tap it. It drops into a line of verse, and the official answers with a rhyme. Every word in play is on show: some are yours, some are theirs, and a shared one goes to whoever says it first.
 
 - Each sound has a **last resort**, which the official says when nothing else rhymes. A gold one, such as KEY, wins. Any other ends the conversation with a booby prize, such as a goat. You can't say a last resort yourself.
-- Each couplet costs a **breath**, and you have exactly as many as the best play needs. You also lose if you have no word left that you may say. A word that's refused costs nothing.
+- Each couplet costs a **breath**, and you have exactly as many as the best play needs. You also lose if you have no word left that you may say. A word that's refused costs nothing. The opening couplet costs no breath, but its endings are spent.
 - A word marked ⇅, such as BOW, has **two sounds**. Saying it either way spends both.
 - The Judge and the Mayor won't hear the same sound in two couplets running.
 - **Hint** and **Take it back** are free, and you can meet the officials in any order. **Deal new words** makes a new puzzle from the same official's verse.
@@ -88,6 +88,7 @@ On all of the verse:
 On samples:
 
 - First deals and rematches, played at random, end as whole poems whose couplets rhyme, with no ending twice.
+- The words that are refused as spent are just those that the poem's lines end on.
 - Rematches find new deals, and a link to one goes on opening the same puzzle with the same replies. Each official's first twenty are recorded, and a few others. Adding, removing or reordering an official's words changes them, as does a change to the dealer.
 - The search and the choice of reply agree with a slow model that plays every conversation out.
 - Everything on the page: what's drawn, why a word is refused, the officials' moods, the address, saving and copying.

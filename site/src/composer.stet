@@ -15,7 +15,7 @@ pub view Composer(official: Official, talk: Conversation, on.speak: Ending) {
   var typed = ""
   var complaint = ""
   live word = typing.tidy(@typed)
-  live meaning = typing.meaning_of(@word, talk, official.script().sounds())
+  live meaning = typing.meaning_of(@word, talk, official.script())
   live ways: List<Ending> = if @meaning is :sayable(endings) { endings } else { [] }
 
   // A half-typed word or a complaint belongs to one turn, however that turn comes to an end.

@@ -2,7 +2,9 @@
 import unicode
 
 import ./conversation { Conversation }
-import ./sounds { Ending, Sound }
+import ./poem
+import ./script { Script }
+import ./sounds { Ending }
 
 pub type Refusal = spent | barred | officials_only | last_resort | unknown
 
@@ -19,7 +21,7 @@ pub fn tidy(typed: Str) -> Text {
   word
 }
 
-pub fn meaning_of(word: Str, talk: Conversation, sounds: [Sound]) -> Meaning {
+pub fn meaning_of(word: Str, talk: Conversation, script: Script) -> Meaning {
   // While a conversation goes on, a word is offered in just the sounds that the rules allow.
   claim if talk.outcome() is none and not word.is_empty() {
     every plea: Ending {
@@ -32,15 +34,15 @@ pub fn meaning_of(word: Str, talk: Conversation, sounds: [Sound]) -> Meaning {
 
   if word.is_empty() { return :nothing }
   ways = talk.open_pleas().filter(plea => plea.word == word)
-  if ways.is_empty() { :refused(refusal_of(word, talk, sounds)) } else { :sayable(ways) }
+  if ways.is_empty() { :refused(refusal_of(word, talk, script)) } else { :sayable(ways) }
 }
 
-fn refusal_of(word: Str, talk: Conversation, sounds: [Sound]) -> Refusal {
+fn refusal_of(word: Str, talk: Conversation, script: Script) -> Refusal {
   board = talk.encounter.board
-  if talk.couplets.any(couplet => couplet.ends_on(word)) { return :spent }
+  if poem.compose(script, talk).any(line => tidy(line.parts().1) == word) { return :spent }
   if board.pleas.any(plea => plea.word == word) { return :barred }
   if board.evasions.any(evasion => evasion.word == word) { return :officials_only }
-  if sounds.any(sound => sound.gift.name == word) { return :last_resort }
+  if script.sounds().any(sound => sound.gift.name == word) { return :last_resort }
   :unknown
 }
 

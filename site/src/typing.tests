@@ -2,7 +2,6 @@ import unicode
 
 import ./dictionary
 import ./officials { Official }
-import ./poem
 
 test "every word of the verse can be typed, in capitals or with punctuation" {
   for word in each(Official.all).script().words() {
@@ -23,6 +22,15 @@ test "any punctuation or space round a word is ignored, and no letter or digit i
   }
 }
 
+table opening_endings(official: Official) -> List<Text> {
+  :gatekeeper => ["late", "gate"]
+  :ferrywoman => ["stare", "there"]
+  :innkeeper  => ["night", "right"]
+  :clerk      => ["sixteen", "seen"]
+  :judge      => ["crime", "time"]
+  :mayor      => ["curse", "verse"]
+}
+
 test "at every turn, the spent words are just those that the poem's lines end on" (
   official: Official,
   choices: [u8; 6],
@@ -32,8 +40,8 @@ test "at every turn, the spent words are just those that the poem's lines end on
   var talk = Conversation(official.first_encounter())
   for choice in choices {
     if talk.outcome() is not none { break }
-    endings = poem.compose(script, talk).map(line => tidy(line.parts().1))
-    spent = words.filter(word => meaning_of(word, talk, script.sounds()) == :refused(:spent))
+    endings = opening_endings(official) + talk.position().spent
+    spent = words.filter(word => meaning_of(word, talk, script) == :refused(:spent))
     expect spent.sorted() == endings.sorted()
     open = talk.open_pleas()
     expect talk.speak(open[Int(choice) % open.size])
