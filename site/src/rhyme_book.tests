@@ -58,3 +58,10 @@ test "a gift wobbles while it's one line away" {
     expect words_in(tab, ".exposed strong") == exposed
   }
 }
+
+test "on a phone, the barred label is clear of the headings" {
+  tab = open_tab("/meet/mayor?said=house.owz-nose.ohz")
+  tab.resize(390, 800)
+  label = tab.bounding_box(css(".resting"))
+  expect tab.bounding_boxes(css(".holders span")).filter(heading => heading.overlaps(label)) == []
+}
