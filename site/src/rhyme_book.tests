@@ -1,5 +1,6 @@
 import test_tabs { css, open_tab }
 
+import ./officials { Official }
 import ./playing { enter, poem_endings, words_in }
 
 with test_tabs
@@ -64,4 +65,24 @@ test "on a phone, the barred label is clear of the headings" {
   tab.resize(390, 800)
   label = tab.bounding_box(css(".resting"))
   expect tab.bounding_boxes(css(".holders span")).filter(heading => heading.overlaps(label)) == []
+}
+
+test "whichever sound is barred, at any width, its label covers no text and moves no word" {
+  set_time_limit(120s)
+  official = each(Official.judge, Official.mayor)
+  tab = open_tab("/meet/{official.name}{each("", "?deal=31415")}")
+  tab.set_reduced_motion(true)
+  for width in [340, 390, 560, 700, 1010, 1280] {
+    tab.resize(width, 1600)
+    rows = tab.bounding_boxes(css(".family"))
+    for gift in official.gifts() {
+      word = tab.texts(css(".like-{gift.name} .tile:enabled b"))[0]
+      tab.click("Say {word}, to rhyme with {gift.name}")
+      label = tab.bounding_box(css(".like-{gift.name} .resting"))
+      texts = tab.bounding_boxes(css("main :not(:has(*), :empty, .resting)"))
+      expect texts.filter(text => text.overlaps(label)) == []
+      expect tab.bounding_boxes(css(".family")) == rows
+      tab.click("Take it back")
+    }
+  }
 }
