@@ -95,7 +95,7 @@ On samples:
 - A gift and its poem outlast a crash of the browser.
 - The anthology warns just when no saved copy can be read, and the next save destroys none of them.
 - No control can be pressed before it shows, and a narrow window scrolls to each new line.
-- Whatever Tab can reach shows a ring when it has the focus.
+- Whatever Tab can reach shows a ring when it has the focus, and "barred this turn" covers no other text.
 
 Nothing but the writer's ear checks that the dictionary is right, that a line for a word with two sounds uses it in the right sense, or that the lines scan.
 

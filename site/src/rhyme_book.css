@@ -12,6 +12,7 @@
 }
 .holders {
   align-items: end;
+  padding-bottom: 0.45rem;
   font: 700 0.66rem var(--font-label);
   letter-spacing: 0.06em;
   text-align: center;
@@ -87,9 +88,11 @@
   letter-spacing: 0.04em;
 }
 .last-resort small { display: block; font: 0.72rem/1.2 var(--font-label); color: inherit }
+
+/* It fits in the gap above its row and the padding on either side, which the headings have too. */
 .last-resort .resting {
   position: absolute;
-  top: -0.35rem;
+  top: -0.55rem;
   right: 0.3rem;
   padding: 0 0.4rem;
   border-radius: 0.2rem;
