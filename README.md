@@ -61,12 +61,13 @@ These hold for every deal of words and every way of playing.
 | Each sound lists its dealt words under those who may say them, with who spent them, how many evasions are left, and whether its gift is one line away. | stock.stet |
 | Adding a gift to your winnings gives it the new poem, and keeps every other gift and its poem. | winnings.stet |
 | Putting the two saved copies of your winnings together loses no gift. | winnings.stet |
-| No screen keeps a gift except in the step where you say a word, so opening a link keeps none. | app.stet |
+| No screen keeps a gift except straight after speaking a word. | app.stet |
 
 The proofs stop in these places:
 
 - They're about calls that return. Replaying an address, however it's been edited, and playing by the hints are also proved to end without a panic, given enough stack and memory. So is dealing a rematch, provided that the first deal can be won. Writing out a poem isn't.
 - After a gift, a hint could name a word that can't be said. The page turns Hint off then, which is only tested.
+- That a word is only spoken when you type or tap it, and never by opening a link, is only tested.
 - They take the verse and its stored sounds as given.
 - Apart from the last, they're about the plain functions. None says what a screen passes to them or draws, or what the browser keeps. The compiler does check that no screen changes what's saved except through `satchel.keep`.
 
@@ -82,7 +83,7 @@ On all of the verse:
 - Every opening and closing couplet rhymes, and every word is in just those of its official's families that it rhymes with. Both are checked against dictionary.tests, so a new ending has to be added there too.
 - Each prepared line ends on the word that drops into it, and no fixed line shares its ending with another line of that official's.
 - Every word can be typed, whatever its capitals and punctuation. Each gift belongs to one official, and the prizes are those that the predicaments name.
-- A link to each gift calls it yours just when your anthology has it.
+- A link to each gift calls it yours just when your anthology has it, and changes nothing that's saved.
 - The six first deals can be won, and only the Judge and the Mayor bar repeats.
 
 On samples:

@@ -12,7 +12,7 @@ import ./transcript
 // No screen can change what's saved, except by keeping a gift.
 claim never uses Storage.set except [satchel.keep]
 
-// A gift is only kept when the player speaks, so opening a link can't change the anthology.
+// A gift is kept for speaking a word, and never for just showing a finished conversation.
 claim before satchel.keep(_) { transcript.after_speaking called }
 
 pub view Frame(children: view()) {

@@ -1,6 +1,7 @@
 """Drives the built site in Chromium, for the scripts in this folder.
 
-Stet's page tests skip CSS animations and can't kill the browser. Test anything else with those.
+Stet's page tests skip CSS animations, and can't kill the browser or read the page's pixels. Test
+anything else with those.
 """
 import http.server
 import json
