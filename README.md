@@ -12,7 +12,7 @@ It's written in Stet, whose pages are experimental, and has only been tried in C
     stet test --scripts # the scripts in site/test need Python and Chromium
     stet release        # writes the site to site/dist
 
-A host has to serve the site at its top, and answer addresses such as /meet/judge with index.html.
+A host has to serve the site at its top, and answer addresses such as /meet/judge and /bargain/judge with index.html.
 
 ## How to play
 
@@ -26,6 +26,17 @@ Type one of your words, or tap it. It drops into a line of verse, and the offici
 - The **anthology** keeps each of the 16 gifts in your browser, with the latest poem that got it. A conversation is kept in the page's address, so you can reload it or send it to a friend.
 - **Opening a link** never changes your anthology. If a conversation ends in a gift that your anthology lacks, the verdict names it, says that it isn't yours yet, and offers the same deal from the start. Saying the last line yourself earns the gift, however the earlier lines got there. A copied poem is in its speaker's voice, title and all, whoever copies it.
 - The anthology is saved twice, and either copy is enough. If something is saved but **no copy can be read**, the anthology says so until another gift is saved. You can still play, and the unread text is kept in the browser's storage, under keys with ".unread" in them.
+
+### Hard bargains
+
+Each official covets another's booby prize: the Ferrywoman the goat, the Innkeeper the eel, the Clerk the swede, the Judge the crow, the Mayor the shoes, and the Gatekeeper the cows. Until your anthology has that gift, you can read their **hard bargain**, but can't speak or get hints. Bribing never takes a gift from the anthology.
+
+- Once in a bargain, the **bribe** buys a word that's only the official's, and you say it. That couplet costs a breath, spends the word and is answered, like any other. A spent word, a barred sound or a last resort can't be bought.
+- Just before it comes a couplet in which the gift changes hands. It costs no breath, but its endings are spent. Taking the bought word back removes both, and returns the bribe.
+- You aren't lost for words while the bribe could buy one. The official's replies and your hints both count on an unused bribe.
+- A bargain has four to six breaths, exactly as many as the best play needs with the bribe. Against the replies that are really given, nothing wins a prize without it.
+- Each official has a fixed first bargain, and **Deal new words** deals another. Their links begin with /bargain. First deals and rematches have no bribe.
+- Saying the line that wins a prize in any bargain puts a **"Bribed" seal** on that official's door, for good. A booby prize or a link doesn't. With all six, the town's welcome changes.
 
 ## The rules that it keeps
 
