@@ -1,6 +1,7 @@
+/* With a plain 1fr, the last row alone would be as tall as the poem that spans them all. */
 .meeting {
   display: grid;
-  grid-template: "stage poem" auto "wings poem" 1fr / minmax(0, 1fr) minmax(0, 1fr);
+  grid-template: "stage poem" auto "wings poem" minmax(0, 1fr) / minmax(0, 1fr) minmax(0, 1fr);
   gap: 0.8rem 1.25rem;
   max-width: 80rem;
   margin: 0 auto;
