@@ -1,5 +1,6 @@
 import test_tabs { css, open_blank_tab, open_tab }
 
+import ./officials { Official }
 import ./playing { enter, poem_endings }
 
 with test_tabs
@@ -65,4 +66,18 @@ test "in a wide window, a meeting scrolls no further than what's in it" {
   expect tab.bounding_box(css("html")).height <= max(800.0, (ends.max() else 0.0) + margin)
   stage = tab.bounding_box(css(".stage"))
   expect tab.bounding_box(css(".rhyme-book")).y <= stage.y + stage.height + margin
+}
+
+test "on a phone, the lesson is on the first screen, above anything to play with" {
+  set_time_limit(120s)
+  tab = open_blank_tab()
+  tab.resize(390, 700)
+  for official in Official.all {
+    tab.visit("/meet/{official.name}")
+    lesson = tab.bounding_box(css(".lesson"))
+    expect 0.0 <= lesson.y and lesson.y + lesson.height <= 700.0
+    for control in tab.bounding_boxes(css("#ending, .tile")) {
+      expect lesson.y + lesson.height <= control.y
+    }
+  }
 }

@@ -1,16 +1,27 @@
 /* With a plain 1fr, the last row alone would be as tall as the poem that spans them all. */
 .meeting {
   display: grid;
-  grid-template: "stage poem" auto "wings poem" minmax(0, 1fr) / minmax(0, 1fr) minmax(0, 1fr);
+  grid-template:
+    "stage poem" auto
+    "words poem" auto
+    "lesson poem" auto
+    "deals poem" minmax(0, 1fr)
+    / minmax(0, 1fr) minmax(0, 1fr);
   gap: 0.8rem 1.25rem;
   max-width: 80rem;
   margin: 0 auto;
   padding: 0 1.25rem 1.25rem;
 }
 
-.wings { grid-area: wings }
-.lesson { margin: 0.8rem 0.5rem 0; line-height: 1.4; color: var(--moonlight) }
-.deals { display: flex; gap: 1.5rem; margin: 0.5rem 0.5rem 0 }
+.lesson { grid-area: lesson; margin: 0 0.5rem; line-height: 1.4; color: var(--moonlight) }
+.deals {
+  grid-area: deals;
+  display: flex;
+  flex-wrap: wrap;
+  align-content: start;
+  gap: 0.5rem 1.5rem;
+  margin: -0.3rem 0.5rem 0;
+}
 .deals > * { display: inline-flex; align-items: center; gap: 0.4rem; color: var(--gold) }
 
 /* The paper starts at its full length, so that its buttons stay put as the poem grows. */

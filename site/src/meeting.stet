@@ -48,6 +48,7 @@ view Meeting(official: Official, deal: Int?, edit said: Text = "") at "/meet/{of
   <title>"The {official.title} · Cornered by a Rhyme"</title>
   <main class="meeting">
     <Stage official={official} talk={@talk}/>
+    <Lesson official={official} is_rematch={deal is not none}/>
     <section class="paper manuscript" aria-label="The poem">
       <header>
         <p class="eyebrow">
@@ -66,20 +67,12 @@ view Meeting(official: Official, deal: Int?, edit said: Text = "") at "/meet/{of
       }
       <Controls talk={@talk} on.take_back={take_back()} on.start_over={@said = ""}/>
     </section>
-    <div class="wings">
-      <RhymeBook official={official} talk={@talk} on.speak={speak(value)}/>
-      <Lesson official={official} is_rematch={deal is not none}/>
-    </div>
+    <RhymeBook official={official} talk={@talk} on.speak={speak(value)}/>
+    <Deals official={official} is_rematch={deal is not none}/>
   </main>
 }
 
 view Lesson(official: Official, is_rematch: Bool) {
-  fn deal_again() {
-    number = 1 + Random.below(rematch_count)
-    router.push("/meet/{official.name}?deal={number}")
-    focus_field()
-  }
-
   <p class="lesson">
     if is_rematch {
       "The words have been dealt afresh, and you have just enough breath to win. "
@@ -88,6 +81,15 @@ view Lesson(official: Official, is_rematch: Bool) {
       {official.script().lesson}
     }
   </p>
+}
+
+view Deals(official: Official, is_rematch: Bool) {
+  fn deal_again() {
+    number = 1 + Random.below(rematch_count)
+    router.push("/meet/{official.name}?deal={number}")
+    focus_field()
+  }
+
   <div class="deals">
     <button class="link" on.click={deal_again()}>
       <Icon name={icons.shuffle}/>"Deal new words"

@@ -1,4 +1,4 @@
-.rhyme-book { display: grid; gap: 0.4rem }
+.rhyme-book { grid-area: words; display: grid; gap: 0.4rem }
 
 .yours { --tint: #9fdcd8; --fill: var(--tint) }
 .theirs { --tint: #ffb0a3; --fill: transparent }
