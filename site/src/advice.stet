@@ -1,5 +1,5 @@
 // Hints, and the proof that following them wins.
-import ./conversation { Conversation, spoken }
+import ./conversation { Conversation, bribed, spoken }
 import ./encounter { Encounter }
 import ./foresight { Search, is_winnable, is_winning }
 import ./sounds { Ending }
@@ -39,7 +39,13 @@ pub fn advise(talk: Conversation) -> Advice {
 }
 
 pub spec fn can_still_win(talk: Conversation) -> Bool {
-  is_winnable(talk.encounter.board, spoken(talk.couplets), talk.barred(), talk.breath_left())
+  is_winnable(
+    talk.encounter.board,
+    spoken(talk.couplets),
+    talk.barred(),
+    talk.has_bribed(),
+    talk.breath_left(),
+  )
 }
 
 // Whether there was still a sure win when just this many of the couplets had been spoken.
@@ -48,14 +54,20 @@ pub spec fn could_win_after(talk: Conversation, count: Int) -> Bool {
 
   (board, kept) = (talk.encounter.board, talk.couplets[..count])
   barred = if kept.last() is some(last) { board.barred_after(last.plea) } else { none }
-  is_winnable(board, spoken(kept), barred, talk.encounter.breath - count)
+  is_winnable(board, spoken(kept), barred, bribed(board, kept), talk.encounter.breath - count)
 }
 
 pub spec fn is_sure(talk: Conversation, plea: Ending) -> Bool {
-  talk.encounter.board.pleas.has(plea)
+  talk.encounter.board.offers(plea, talk.has_bribed())
     and not spoken(talk.couplets).has(plea.word)
     and talk.barred() != plea.sound
-    and is_winning(talk.encounter.board, spoken(talk.couplets), plea, talk.breath_left() - 1)
+    and is_winning(
+      talk.encounter.board,
+      spoken(talk.couplets),
+      talk.has_bribed(),
+      plea,
+      talk.breath_left() - 1,
+    )
 }
 
 fn winning_plea(talk: Conversation) -> Ending? {
@@ -95,7 +107,13 @@ pub fn lost_stays_lost(talk: Conversation, plea: Ending) -> Bool {
 
   var next = copy talk
   if advise(talk) is :end_on(_) or not next.speak(plea) { return true }
-  prove not is_winning(talk.encounter.board, spoken(talk.couplets), plea, talk.breath_left() - 1)
+  prove not is_winning(
+    talk.encounter.board,
+    spoken(talk.couplets),
+    talk.has_bribed(),
+    plea,
+    talk.breath_left() - 1,
+  )
   prove next.couplets.last() is some(last) and if last.gives_way() { not plea.sound.gift.is_prize }
   prove next.couplets.last() is some(last) and if not last.gives_way() { not can_still_win(next) }
   if next.outcome() is some(outcome) { not outcome.is_win() } else { advise(next) is :take_back(_) }

@@ -8,19 +8,43 @@ pub data Board {
   evasions: List<Ending>,
   // Some officials won't hear the same sound in two couplets running.
   bars_repeats: Bool = false,
+  // In a hard bargain, the visitor may once buy a word that's only the official's, and say it.
+  takes_bribe: Bool = false,
 }
 
 // All that the rest of a conversation depends on, apart from its breath.
-pub data Position { spent: List<Text> = [], barred: Sound? = none }
+pub data Position { spent: List<Text> = [], barred: Sound? = none, has_bribed: Bool = false }
 
-// The endings that the visitor may open the next couplet with.
+// Whether saying this would take the bribe.
+pub fn Board.sells(self, ending: Ending) -> Bool {
+  @takes_bribe and @evasions.has(ending) and not @pleas.has(ending)
+}
+
+// Whether the visitor has a line for this, or can buy one.
+pub spec fn Board.offers(self, plea: Ending, has_bribed: Bool) -> Bool {
+  @pleas.has(plea) or (@sells(plea) and not has_bribed)
+}
+
+// The endings that the visitor may open the next couplet with. Any that have to be bought come
+// last.
 pub fn Board.open_pleas(self, position: Position) -> List<Ending> {
   claim every plea: Ending {
     result.has(plea)
-      == (@pleas.has(plea) and not position.spent.has(plea.word) and position.barred != plea.sound)
+      == (@offers(plea, position.has_bribed)
+        and not position.spent.has(plea.word)
+        and position.barred != plea.sound)
   }
 
-  @pleas.filter(plea => position.barred != plea.sound and not position.spent.has(plea.word))
+  var open = @pleas.filter(plea => position.is_free(plea))
+  if @takes_bribe and not position.has_bribed {
+    open.append(@evasions.filter(plea => position.is_free(plea) and @sells(plea)))
+  }
+
+  open
+}
+
+fn Position.is_free(self, plea: Ending) -> Bool {
+  @barred != plea.sound and not @spent.has(plea.word)
 }
 
 // The ways in which the official can answer a plea without giving anything away.
@@ -51,5 +75,6 @@ pub fn Board.after(self, position: Position, plea: Ending, reply: Ending) -> Pos
   Position {
     spent: (position.spent + [plea.word, reply.word]).sorted(),
     barred: @barred_after(plea),
+    has_bribed: position.has_bribed or @sells(plea),
   }
 }

@@ -27,3 +27,20 @@ test "an official who bars repeats bars a sound for one couplet" {
   second = board.after(first, ending("no", :oh), ending("slow", :oh))
   expect spelled(board.open_pleas(second)) == "vow"
 }
+
+test "a bribe buys one of the official's own words, unless it's spent or barred" {
+  board = Board {
+    pleas: endings("how vow", :ow) + endings("no", :oh),
+    evasions: endings("vow brow plough", :ow) + endings("slow toe dough", :oh),
+    bars_repeats: true,
+    takes_bribe: true,
+  }
+
+  expect spelled(board.open_pleas(Position {})) == "how vow no brow plough slow toe dough"
+  shared = board.after(Position {}, ending("vow", :ow), ending("brow", :ow))
+  expect spelled(board.open_pleas(shared)) == "no slow toe dough"
+  own = board.after(shared, ending("no", :oh), ending("slow", :oh))
+  expect spelled(board.open_pleas(own)) == "how plough"
+  bought = board.after(shared, ending("toe", :oh), ending("slow", :oh))
+  expect spelled(board.open_pleas(bought)) == "how"
+}

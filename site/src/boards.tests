@@ -12,11 +12,17 @@ pub fn spelled(list: [Ending]) -> Text { list.map(item => item.word).join(" ") }
 
 pub type Sounding = like_now | like_crow | either_way
 pub type Holder = visitor | official | both
-pub data Sketch { words: [(Sounding, Holder); 7], bars_repeats: Bool }
+pub data Sketch { words: [(Sounding, Holder); 7], bars_repeats: Bool, takes_bribe: Bool }
 
 // NOW is a prize, and CROW isn't.
 pub fn Sketch.board(self) -> Board {
-  var board = Board { pleas: [], evasions: [], bars_repeats: @bars_repeats }
+  var board = Board {
+    pleas: [],
+    evasions: [],
+    bars_repeats: @bars_repeats,
+    takes_bribe: @takes_bribe,
+  }
+
   for number, (sounding, holder) in @words {
     var ways = List<Ending>()
     if sounding != :like_crow { ways.push(ending("word{number}", :ow)) }
@@ -30,10 +36,22 @@ pub fn Sketch.board(self) -> Board {
 
 pub const forever = 99
 
+// The visitor's lines are the first, the third and so on. One that isn't theirs was bought.
+fn model_holds_bribe(board: Board, said: [Ending]) -> Bool {
+  board.takes_bribe and said.chunks(2).all(couplet => board.pleas.has(couplet[0]))
+}
+
 // Plays out every conversation to its end, and counts the breaths that best play takes to win.
 pub fn model_length(board: Board, said: [Ending]) -> Int {
   var shortest = forever
-  for plea in board.pleas {
+  var choices = copy board.pleas
+  if model_holds_bribe(board, said) {
+    choices.extend(
+      board.evasions.filter(theirs => board.pleas.all(mine => mine.word != theirs.word))
+    )
+  }
+
+  for plea in choices {
     if said.any(earlier => earlier.word == plea.word) { continue }
     if board.bars_repeats and said.last()?.sound == plea.sound { continue }
     longest = model_lengths(board, said + [plea]).max()

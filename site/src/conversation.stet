@@ -1,5 +1,5 @@
 // One try at an encounter: the couplets so far, and the rules that they keep.
-import ./board { Position }
+import ./board { Board, Position }
 import ./encounter { Encounter }
 import ./foresight { Search, is_beaten, is_safe }
 import ./reply { best_evasion, stubbornest }
@@ -20,10 +20,17 @@ pub type Conversation { pub readonly encounter: Encounter, pub readonly couplets
         and not @couplets[earlier].ends_on(@couplets[later].reply.word)
     }
   }
-  // Each side only says what it has a line for.
+  // Each side only says what it has a line for, or has bought.
   claim every couplet in @couplets {
-    @encounter.board.pleas.has(couplet.plea)
+    (@encounter.board.pleas.has(couplet.plea) or @encounter.board.sells(couplet.plea))
       and (@encounter.board.evasions.has(couplet.reply) or couplet.gives_way())
+  }
+  // The bribe only buys one word.
+  claim every later in 0..@couplets.size {
+    every earlier in 0..later {
+      not (@encounter.board.sells(@couplets[earlier].plea)
+        and @encounter.board.sells(@couplets[later].plea))
+    }
   }
   // Each reply follows from the lines before it, so the same pleas always get the same answers.
   claim every at, couplet in @couplets {
@@ -62,9 +69,14 @@ pub spec fn spoken(couplets: [Couplet]) -> [Text] {
   couplets.flat_map(couplet => [couplet.plea.word, couplet.reply.word])
 }
 
+pub spec fn bribed(board: Board, couplets: [Couplet]) -> Bool {
+  any couplet in couplets { board.sells(couplet.plea) }
+}
+
 pub spec fn answer_to(encounter: Encounter, before: [Couplet], plea: Ending) -> Ending {
-  breath_after = encounter.breath - before.size - 1
-  best_evasion(encounter.board, spoken(before), plea, breath_after) else plea.sound.last_resort()
+  (board, breath_after) = (encounter.board, encounter.breath - before.size - 1)
+  best_evasion(board, spoken(before), bribed(board, before), plea, breath_after)
+    else plea.sound.last_resort()
 }
 
 pub fn Conversation.position(self) -> Position {
@@ -76,7 +88,14 @@ pub fn Conversation.position(self) -> Position {
   Position {
     spent: @couplets.flat_map(couplet => [couplet.plea.word, couplet.reply.word]),
     barred: @barred(),
+    has_bribed: @has_bribed(),
   }
+}
+
+pub fn Conversation.has_bribed(self) -> Bool {
+  claim result == bribed(@encounter.board, @couplets)
+
+  @couplets.any(couplet => @encounter.board.sells(couplet.plea))
 }
 
 // The sound that the next couplet may not use, if there is one.
@@ -100,8 +119,10 @@ pub fn Conversation.open_pleas(self) -> List<Ending> { @encounter.board.open_ple
 pub fn Conversation.outcome(self) -> Outcome? {
   spec is_unbeaten = every couplet in @couplets { not couplet.gives_way() }
   spec has_breath = @couplets.size < @encounter.breath
-  spec has_word = any plea in @encounter.board.pleas {
-    not spoken(@couplets).has(plea.word) and @barred() != plea.sound
+  spec has_word = any plea in @encounter.board.pleas + @encounter.board.evasions {
+    @encounter.board.offers(plea, @has_bribed())
+      and not spoken(@couplets).has(plea.word)
+      and @barred() != plea.sound
   }
 
   // A gift is given just when the official has ended a line on its name.
@@ -121,6 +142,13 @@ pub fn Conversation.outcome(self) -> Outcome? {
     }
   }
 
+  // Nor is one whose bribe could still buy a word.
+  claim if result == :out_of_words and @encounter.board.takes_bribe and not @has_bribed() {
+    every word in @encounter.board.evasions {
+      spoken(@couplets).has(word.word) or @barred() == word.sound
+    }
+  }
+
   if @couplets.last() is some(last) and last.gives_way() { return :gave(last.plea.sound.gift) }
   if @breath_left() == 0 { return :out_of_breath }
   if @open_pleas().is_empty() { return :out_of_words }
@@ -130,7 +158,7 @@ pub fn Conversation.outcome(self) -> Outcome? {
 // The definition of a line that the visitor may say next.
 pub spec fn Conversation.allows(self, plea: Ending) -> Bool {
   @couplets.size < @encounter.breath
-    and @encounter.board.pleas.has(plea)
+    and @encounter.board.offers(plea, @has_bribed())
     and @barred() != plea.sound
     and every couplet in @couplets { not couplet.gives_way() and not couplet.ends_on(plea.word) }
 }
@@ -139,6 +167,7 @@ pub spec fn Conversation.allows(self, plea: Ending) -> Bool {
 pub fn Conversation.speak(edit self, plea: Ending) -> Bool {
   spec board = old @encounter.board
   spec spent = spoken(old @couplets)
+  spec had_bribed = bribed(board, old @couplets)
   claim result == old (@outcome() is none and @open_pleas().has(plea))
   claim result == (old self).allows(plea)
   claim @encounter == old @encounter
@@ -156,8 +185,9 @@ pub fn Conversation.speak(edit self, plea: Ending) -> Bool {
   claim if result and @couplets.last() is some(last) {
     every other in board.evasions {
       every breath in 0..=@breath_left() {
-        if is_safe(spent, plea, other) and is_beaten(board, spent, plea, last.reply, breath) {
-          is_beaten(board, spent, plea, other, breath)
+        if is_safe(spent, plea, other)
+            and is_beaten(board, spent, had_bribed, plea, last.reply, breath) {
+          is_beaten(board, spent, had_bribed, plea, other, breath)
         }
       }
     }

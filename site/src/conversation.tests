@@ -50,3 +50,27 @@ test "taking a couplet back restores its words and its breath" {
   talk.take_back()
   expect talk == at_the_gate()
 }
+
+// Only buying one of his three words wins.
+fn bargaining() -> Conversation {
+  (pleas, evasions) = (endings("knee three", :ee), endings("tea fee brie", :ee))
+  Conversation(
+    Encounter.on(Board { pleas, evasions, takes_bribe: true }, 9) else panic("it can be won")
+  )
+}
+
+test "a bought word costs a breath and is answered, and taking it back returns the bribe" {
+  var talk = bargaining()
+  expect not talk.speak(ending("key", :ee))
+  expect talk.speak(ending("fee", :ee)) and talk.has_bribed() and talk.breath_left() == 2
+  expect talk.couplets[0].reply.word == "tea" and not talk.speak(ending("brie", :ee))
+  talk.take_back()
+  expect talk == bargaining() and talk.speak(ending("brie", :ee))
+}
+
+test "a visitor isn't lost for words while the bribe could buy one" {
+  var talk = bargaining()
+  expect talk.speak(ending("knee", :ee)) and talk.speak(ending("three", :ee))
+  expect talk.outcome() is none and not talk.speak(ending("tea", :ee))
+  expect talk.speak(ending("brie", :ee)) and talk.outcome() == :gave(:key)
+}

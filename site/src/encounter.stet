@@ -5,7 +5,7 @@ import ./sounds { Ending, Gift }
 
 pub type Encounter { pub readonly board: Board, pub readonly breath: Size }
   // Every encounter can be won, however the official replies.
-  claim is_winnable(@board, [], none, @breath)
+  claim is_winnable(@board, [], none, false, @breath)
   // Nobody can use up a last resort early, so there's always a rhyme to answer with.
   claim names_no_gift(@board.pleas) and names_no_gift(@board.evasions)
 
@@ -14,11 +14,11 @@ pub fn Encounter.on(board: Board, most_breath: Size) -> Encounter? {
   claim (result is not none)
     == (names_no_gift(board.pleas)
       and names_no_gift(board.evasions)
-      and is_winnable(board, [], none, most_breath))
+      and is_winnable(board, [], none, false, most_breath))
   claim if result is some(made) {
     made.board == board
       and made.breath <= most_breath
-      and not is_winnable(board, [], none, made.breath - 1)
+      and not is_winnable(board, [], none, false, made.breath - 1)
   }
 
   if not (names_no_gift(board.pleas) and names_no_gift(board.evasions)) { return none }

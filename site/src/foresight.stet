@@ -5,23 +5,38 @@ import ./sounds { Ending, Sound }
 part proofs/foresight
 
 // The definition of a win: within this many breaths the visitor gets a prize, whichever safe
-// replies the official chooses.
-pub spec fn is_winnable(board: Board, spent: [Text], barred: Sound?, breath: Int) -> Bool {
+// replies the official chooses. A bribe that hasn't been used yet counts.
+pub spec fn is_winnable(
+  board: Board,
+  spent: [Text],
+  barred: Sound?,
+  has_bribed: Bool,
+  breath: Int,
+) -> Bool {
   decreases (max(breath, 0), 0)
 
-  breath > 0 and any plea in board.pleas {
-    not spent.has(plea.word) and barred != plea.sound and is_winning(board, spent, plea, breath - 1)
+  breath > 0 and any plea in board.pleas + board.evasions {
+    board.offers(plea, has_bribed)
+      and not spent.has(plea.word)
+      and barred != plea.sound
+      and is_winning(board, spent, has_bribed, plea, breath - 1)
   }
 }
 
-pub spec fn is_winning(board: Board, spent: [Text], plea: Ending, breath_after: Int) -> Bool {
+pub spec fn is_winning(
+  board: Board,
+  spent: [Text],
+  has_bribed: Bool,
+  plea: Ending,
+  breath_after: Int,
+) -> Bool {
   decreases (max(breath_after, 0), 1)
 
-  barred = board.barred_after(plea)
+  (barred, is_paid) = (board.barred_after(plea), has_bribed or board.sells(plea))
   (plea.sound.gift.is_prize or any reply in board.evasions { is_safe(spent, plea, reply) })
     and every reply in board.evasions {
       if is_safe(spent, plea, reply) {
-        is_winnable(board, spent + [plea.word, reply.word], barred, breath_after)
+        is_winnable(board, spent + [plea.word, reply.word], barred, is_paid, breath_after)
       }
     }
 }
@@ -30,11 +45,13 @@ pub spec fn is_winning(board: Board, spent: [Text], plea: Ending, breath_after: 
 pub spec fn is_beaten(
   board: Board,
   spent: [Text],
+  has_bribed: Bool,
   plea: Ending,
   reply: Ending,
   breath: Int,
 ) -> Bool {
-  is_winnable(board, spent + [plea.word, reply.word], board.barred_after(plea), breath)
+  (barred, is_paid) = (board.barred_after(plea), has_bribed or board.sells(plea))
+  is_winnable(board, spent + [plea.word, reply.word], barred, is_paid, breath)
 }
 
 pub spec fn is_safe(spent: [Text], plea: Ending, reply: Ending) -> Bool {
@@ -46,7 +63,9 @@ data Question { position: Position, breath: Size }
 // A search of one board. Many orders of play reach the same position, so it remembers its answers.
 pub type Search { pub readonly board: Board, answers: Map<Question, Bool> }
   claim every asked, answer in @answers {
-    answer == is_winnable(@board, asked.position.spent, asked.position.barred, asked.breath)
+    answer == is_winnable(
+      @board, asked.position.spent, asked.position.barred, asked.position.has_bribed, asked.breath,
+    )
   }
 
 pub fn Search.new(board: Board) -> Search {
@@ -57,7 +76,7 @@ pub fn Search.new(board: Board) -> Search {
 
 pub fn Search.can_win(edit self, position: Position, breath: Size) -> Bool {
   claim @board == old @board
-  claim result == is_winnable(@board, position.spent, position.barred, breath)
+  claim result == is_winnable(@board, position.spent, position.barred, position.has_bribed, breath)
 
   if breath == 0 { return false }
   question = Question { position, breath }
@@ -71,18 +90,18 @@ pub fn Search.can_win(edit self, position: Position, breath: Size) -> Bool {
 pub fn Search.winning_plea(edit self, position: Position, breath_after: Size) -> Ending? {
   claim @board == old @board
   claim (result is not none)
-    == is_winnable(@board, position.spent, position.barred, breath_after + 1)
+    == is_winnable(@board, position.spent, position.barred, position.has_bribed, breath_after + 1)
   claim if result is some(plea) {
-    @board.pleas.has(plea)
+    @board.offers(plea, position.has_bribed)
       and not position.spent.has(plea.word)
       and position.barred != plea.sound
-      and is_winning(@board, position.spent, plea, breath_after)
+      and is_winning(@board, position.spent, position.has_bribed, plea, breath_after)
   }
 
   pleas = @board.open_pleas(position)
   for at, plea in pleas {
     invariant every tried in pleas[..at] {
-      not is_winning(@board, position.spent, tried, breath_after)
+      not is_winning(@board, position.spent, position.has_bribed, tried, breath_after)
     }
 
     if @wins_with(position, plea, breath_after) { return plea }
@@ -93,13 +112,13 @@ pub fn Search.winning_plea(edit self, position: Position, breath_after: Size) ->
 
 fn Search.wins_with(edit self, position: Position, plea: Ending, breath_after: Size) -> Bool {
   claim @board == old @board
-  claim result == is_winning(@board, position.spent, plea, breath_after)
+  claim result == is_winning(@board, position.spent, position.has_bribed, plea, breath_after)
 
   replies = @board.safe_replies(position, plea)
   if replies.is_empty() { return plea.sound.gift.is_prize }
   for at, reply in replies {
     invariant every tried in replies[..at] {
-      is_beaten(@board, position.spent, plea, tried, breath_after)
+      is_beaten(@board, position.spent, position.has_bribed, plea, tried, breath_after)
     }
 
     if not @can_win(advance(@board, position, plea, reply), breath_after) { return false }
@@ -113,15 +132,18 @@ pub fn Search.breaths_needed(edit self, position: Position, most: Size) -> Int {
   claim @board == old @board
   claim 0 <= result <= most + 1
   claim every breath in 0..=most {
-    is_winnable(@board, position.spent, position.barred, breath) == (breath >= result)
+    is_winnable(@board, position.spent, position.barred, position.has_bribed, breath)
+      == (breath >= result)
   }
 
   for breath in 0..=most {
     if @can_win(position, breath) {
       prove every more in breath..=most {
-        is_winnable(@board, position.spent, position.barred, more)
+        is_winnable(@board, position.spent, position.barred, position.has_bribed, more)
       } by {
-        more_breath_never_hurts(@board, position.spent, position.barred, breath, more)
+        more_breath_never_hurts(
+          @board, position.spent, position.barred, position.has_bribed, breath, more,
+        )
       }
 
       return breath
@@ -135,20 +157,21 @@ pub fn Search.breaths_needed(edit self, position: Position, most: Size) -> Int {
 pub fn advance(board: Board, position: Position, plea: Ending, reply: Ending) -> Position {
   claim result == board.after(position, plea, reply)
   claim every breath: Int {
-    is_winnable(board, result.spent, result.barred, breath)
-      == is_beaten(board, position.spent, plea, reply, breath)
+    is_winnable(board, result.spent, result.barred, result.has_bribed, breath)
+      == is_beaten(board, position.spent, position.has_bribed, plea, reply, breath)
   }
 
   next = board.after(position, plea, reply)
   prove every breath: Int {
-    is_winnable(board, next.spent, next.barred, breath)
-      == is_beaten(board, position.spent, plea, reply, breath)
+    is_winnable(board, next.spent, next.barred, next.has_bribed, breath)
+      == is_beaten(board, position.spent, position.has_bribed, plea, reply, breath)
   } by {
     order_is_ignored(
       board,
       next.spent,
       position.spent + [plea.word, reply.word],
       next.barred,
+      next.has_bribed,
       breath,
     )
   }

@@ -22,7 +22,7 @@ test "no reply holds out longer, when every conversation is played out" (sketch:
   set_time_limit(120s)
   board = sketch.board()
   var search = Search(board)
-  for plea in board.pleas {
+  for plea in board.open_pleas(Position {}) {
     chosen = stubbornest(edit search, Position {}, plea, 9)
     expect chosen.map(reply => model_length(board, [plea, reply]))
       == model_lengths(board, [plea]).max()

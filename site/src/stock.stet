@@ -34,7 +34,7 @@ pub fn stock_of(talk: Conversation, sound: Sound) -> Stock {
   claim result.evasions_left == board.evasions.count(
     evasion => evasion.sound == sound and not spoken(talk.couplets).has(evasion.word)
   )
-  claim result.is_exposed == any plea in board.pleas {
+  claim result.is_exposed == any plea in board.pleas + board.evasions {
     plea.sound == sound
       and talk.allows(plea)
       and every reply in board.evasions { not is_safe(spoken(talk.couplets), plea, reply) }
@@ -50,7 +50,7 @@ pub fn stock_of(talk: Conversation, sound: Sound) -> Stock {
     official: tiles(talk, evasions.filter(evasion => not pleas.has(evasion))),
     evasions_left: evasions.count(evasion => not position.spent.has(evasion.word)),
     is_barred: position.barred == sound and talk.outcome() is none,
-    is_exposed: pleas.any(plea => can_say(talk, plea) and would_corner(talk, plea)),
+    is_exposed: (pleas + evasions).any(plea => can_say(talk, plea) and would_corner(talk, plea)),
   }
 }
 

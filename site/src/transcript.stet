@@ -90,5 +90,5 @@ spec fn is_read_from(talk: Conversation, parts: [[u8]]) -> Bool {
 // There's no next part that the visitor could say.
 spec fn is_stuck(talk: Conversation, parts: [[u8]]) -> Bool {
   next = parts.get(talk.couplets.size) else return true
-  every plea in talk.encounter.board.pleas { token_of(plea) != next or not talk.allows(plea) }
+  every plea: Ending { token_of(plea) != next or not talk.allows(plea) }
 }
