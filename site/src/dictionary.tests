@@ -7,6 +7,7 @@
 const rows: List<(Text, Text)> = [
   ("æd", "add had"),
   ("æt", "hat that"),
+  ("ɑːt", "cart heart"),
   ("aɪd", "bride cried dyed guide ride side tide wide"),
   ("aɪm", "crime rhyme time"),
   ("aɪs", "mice twice"),
@@ -22,6 +23,7 @@ const rows: List<(Text, Text)> = [
   ("eə", "stare there"),
   ("eɪ", "may say stay way"),
   ("eɪl", "bail jail scale snail tale veil"),
+  ("eɪn", "campaign explain"),
   ("eɪnd", "chained gained"),
   ("eɪt", "gate late"),
   ("əʊ", "ago bow crow dough no row slow sow toe"),
@@ -36,11 +38,14 @@ const rows: List<(Text, Text)> = [
   ("iːl", "deal eel keel meal wheel"),
   ("iːn", "green seen sixteen"),
   ("iːv", "leave sleeve"),
+  ("ɪg", "big wig"),
   ("ɪm", "dim swim"),
+  ("ɪp", "grip tip"),
   ("ɔː", "law saw"),
   ("ɔːr", "door four more oar pour shore snore war"),
+  ("ɔːm", "form warm"),
   ("ɔːn", "lawn yawn"),
-  ("uː", "moo queue too you"),
+  ("uː", "crew do moo queue too you"),
   ("uːs", "abuse deduce excuse goose juice loose truce use"),
   ("uːt", "brute root"),
   ("uːz", "abuse choose excuse news queues shoes snooze use"),

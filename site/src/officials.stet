@@ -9,17 +9,20 @@ import ./verse/innkeeper
 import ./verse/judge
 import ./verse/mayor
 
-pub table Official | title: Str   | place: Str {
-  gatekeeper       | "Gatekeeper" | "The Town Gate"
-  ferrywoman       | "Ferrywoman" | "The River Crossing"
-  innkeeper        | "Innkeeper"  | "Bolster’s Hotel"
-  clerk            | "Clerk"      | "The Office of Appointments"
-  judge            | "Judge"      | "The Court of Petty Sessions"
-  mayor            | "Mayor"      | "The Town Hall Balcony"
+pub table Official | title: Str   | covets: Gift | place: Str {
+  gatekeeper       | "Gatekeeper" | :cows        | "The Town Gate"
+  ferrywoman       | "Ferrywoman" | :goat        | "The River Crossing"
+  innkeeper        | "Innkeeper"  | :eel         | "Bolster’s Hotel"
+  clerk            | "Clerk"      | :swede       | "The Office of Appointments"
+  judge            | "Judge"      | :crow        | "The Court of Petty Sessions"
+  mayor            | "Mayor"      | :shoes       | "The Town Hall Balcony"
 }
 
-// No poem is longer than this many couplets, apart from its first and last.
+// No poem is longer than this many couplets, apart from its fixed ones.
 pub const most_breath = 6
+
+// No rematch or bargain is won in fewer breaths than this.
+pub const least_breath = 4
 
 const scripts: List<Script> = [
   gatekeeper.verse,
@@ -34,9 +37,20 @@ pub fn Official.script(self) -> read Script { scripts[Int(self)] }
 
 pub fn Official.first_encounter(self) -> Encounter {
   claim @script().fits(result.board) and result.breath <= most_breath
+  claim not result.board.takes_bribe
 
   board = @script().board(@script().first_deal)
   Encounter.on(board, most_breath) else panic("a first deal can't be won")
+}
+
+pub fn Official.first_bargain(self) -> Encounter {
+  claim @script().fits(result.board) and least_breath <= result.breath <= most_breath
+  claim result.board.takes_bribe
+
+  board = @script().board(@script().first_bargain, takes_bribe: true)
+  bargain = Encounter.on(board, most_breath) else panic("a first bargain isn't won by its bribe")
+  if bargain.breath < least_breath { panic("a first bargain is too short") }
+  bargain
 }
 
 pub fn Official.gifts(self) -> List<Gift> { @script().sounds().map(sound => sound.gift) }

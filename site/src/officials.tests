@@ -1,3 +1,4 @@
+import ./advice { hints_win_a_prize }
 import ./boards { spelled }
 import ./conversation { Conversation }
 import ./transcript
@@ -47,7 +48,8 @@ test "each booby prize can be had in a first encounter" {
 
 test "a dealt word has a line, and is dealt once" {
   written = each(Official.all).script()
-  dealt = written.first_deal.visitor + written.first_deal.shared + written.first_deal.official
+  deal = if each(false, true) { written.first_bargain } else { written.first_deal }
+  dealt = deal.visitor + deal.shared + deal.official
   expect Set.of(dealt).size == dealt.size
   for word in dealt { expect 1 <= written.endings([word]).size <= 2 }
 }
@@ -62,4 +64,53 @@ test "the prizes are the gifts that an official's predicament names" {
   for gift in official.gifts() {
     expect gift.is_prize == official.script().predicament.contains(gift.name.upper_ascii())
   }
+}
+
+test "each official covets a booby prize of the one before" {
+  expect Official.all.map(official => official.covets)
+    == [:cows, :goat, :eel, :swede, :crow, :shoes]
+  for at, official in Official.all {
+    expect Official.all[(at + 5) % 6].gifts().has(official.covets) and not official.covets.is_prize
+  }
+}
+
+// People have links to these, so their words and replies mustn't change.
+test "each first bargain is won on its last breath" {
+  (official, said, replies) = each(
+    (Official.gatekeeper, "quay.ee decree.ee fee.ee flea.ee", "three tea brie key"),
+    (Official.ferrywoman, "guide.ide tide.ide cried.ide wide.ide", "side bride dyed ride"),
+    (
+      Official.innkeeper,
+      "tweed.eed bread.ed said.ed dead.ed read.ed",
+      "lead head instead shed bed",
+    ),
+    (Official.clerk, "bow.oh no.oh vow.ow allow.ow how.ow", "dough row brow plough now"),
+    (
+      Official.judge,
+      "goose.ooss tale.ail use.ooss excuse.ooz abuse.ooss",
+      "deduce scale juice snooze loose",
+    ),
+    (
+      Official.mayor,
+      "verbose.ohss suppose.ohz spouse.owss toes.ohz allows.owz bows.ohz",
+      "close rows house froze browse prose",
+    ),
+  )
+  talk = transcript.replay(official.first_bargain(), said.replace(" ", "-"))
+  expect spelled(talk.couplets.map(couplet => couplet.reply)) == replies
+  expect talk.outcome()?.is_win() == true and talk.breath_left() == 0 and talk.has_bribed()
+  expect hints_win_a_prize(talk.encounter)
+}
+
+fn expect_no_honest_win(talk: Conversation) {
+  expect talk.outcome()?.is_win() != true
+  for plea in talk.encounter.board.pleas {
+    var next = copy talk
+    if next.speak(plea) { expect_no_honest_win(next) }
+  }
+}
+
+test "no way of playing a first bargain wins a prize without the bribe" {
+  set_time_limit(120s)
+  expect_no_honest_win(Conversation(each(Official.all).first_bargain()))
 }

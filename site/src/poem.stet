@@ -1,7 +1,7 @@
 // Writes a conversation out as verse.
 import json { Json }
 
-import ./conversation { Conversation, Couplet, Outcome }
+import ./conversation { Conversation, Couplet, Outcome, bribed }
 import ./script { Exchange, Script }
 import ./sounds { Ending }
 
@@ -23,12 +23,22 @@ fn is_letter(byte: u8) -> Bool { byte is 'a'..='z' | 'A'..='Z' }
 
 pub fn compose(script: Script, talk: Conversation) -> List<Line> {
   // A poem is its greeting, each couplet in order, and a closing couplet once it's over.
-  claim result.size == 2 + 2 * talk.couplets.size + if talk.outcome() is none { 0 } else { 2 }
+  claim result.size
+    == lines_through(talk, talk.couplets.size) + if talk.outcome() is none { 0 } else { 2 }
   claim result[0].says(:official, script.greeting.official)
     and result[1].says(:visitor, script.greeting.visitor)
   claim every at, couplet in talk.couplets {
-    is_plea_line(script, result[2 + 2 * at], couplet.plea)
-      and is_reply_line(script, result[3 + 2 * at], couplet)
+    end = lines_through(talk, at + 1)
+    is_plea_line(script, result[end - 2], couplet.plea)
+      and is_reply_line(script, result[end - 1], couplet)
+  }
+
+  // The gift changes hands just before the word that it buys.
+  claim every at, couplet in talk.couplets {
+    if talk.encounter.board.sells(couplet.plea) {
+      result[2 + 2 * at].says(:visitor, script.bribery.visitor)
+        and result[3 + 2 * at].says(:official, script.bribery.official)
+    }
   }
 
   // It closes with the farewell for the gift that was given, or else with the dismissal.
@@ -45,6 +55,11 @@ pub fn compose(script: Script, talk: Conversation) -> List<Line> {
     Line { speaker: :visitor, text: script.greeting.visitor },
   ]
   for couplet in talk.couplets {
+    if talk.encounter.board.sells(couplet.plea) {
+      lines.push(Line { speaker: :visitor, text: script.bribery.visitor })
+      lines.push(Line { speaker: :official, text: script.bribery.official })
+    }
+
     lines.push(plea_line(script, couplet.plea))
     lines.push(reply_line(script, couplet))
   }
@@ -56,6 +71,13 @@ pub fn compose(script: Script, talk: Conversation) -> List<Line> {
   }
 
   lines
+}
+
+// How many lines there are once this many couplets have been spoken. A bribe adds two.
+spec fn lines_through(talk: Conversation, count: Int) -> Int {
+  require 0 <= count <= talk.couplets.size
+
+  2 + 2 * count + if bribed(talk.encounter.board, talk.couplets[..count]) { 2 } else { 0 }
 }
 
 spec fn Line.says(self, speaker: Speaker, text: [u8]) -> Bool {

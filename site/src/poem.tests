@@ -6,9 +6,10 @@ import ./encounter { Encounter }
 
 fn last_word(line: Line) -> Text { line.parts().1.lower_ascii() }
 
-// The two endings of each opening and closing couplet.
+// The two endings of each fixed couplet.
 fn fixed_endings(script: Script) -> List<(Text, Text)> {
-  fixed = [script.greeting, script.dismissal] + script.families.map(family => family.farewell)
+  fixed = [script.greeting, script.bribery, script.dismissal]
+    + script.families.map(family => family.farewell)
   fixed.map(
     exchange => (
       last_word(Line { speaker: :visitor, text: exchange.visitor }),
@@ -70,7 +71,7 @@ test "no fixed line ends on a word that another line could end on" {
   }
 }
 
-test "every opening and closing couplet rhymes" {
+test "every opening, bribing and closing couplet rhymes" {
   endings = fixed_endings(each(Official.all).script())
   expect endings.filter(((first, second)) => not do_rhyme(first, second)) == []
 }
@@ -84,7 +85,8 @@ fn expect_a_whole_poem(official: Official, encounter: Encounter, choices: [u8]) 
   }
 
   lines = compose(official.script(), talk)
-  expect lines.size == 2 * (talk.couplets.size + 2)
+  bought = talk.pleas().count(plea => not encounter.board.pleas.has(plea))
+  expect bought <= 1 and lines.size == 2 * (talk.couplets.size + bought + 2)
   expect Set.of(lines.map(last_word)).size == lines.size
   for couplet in lines.chunks(2) {
     expect couplet[0].speaker != couplet[1].speaker
@@ -106,4 +108,17 @@ test "however it's played, a rematch ends as rhyming couplets with no ending twi
 ) {
   set_time_limit(120s)
   expect_a_whole_poem(official, rematch.numbered(official, number), choices)
+}
+
+test "however it's played, a first bargain ends as rhyming couplets with no ending twice" (
+  official: Official,
+  choices: [u8; 6],
+) {
+  set_time_limit(120s)
+  expect_a_whole_poem(official, official.first_bargain(), choices)
+}
+
+test "the couplet that hands over a bribe names the gift" {
+  official = each(Official.all)
+  expect official.script().bribery.visitor.contains(" {official.covets.name}")
 }

@@ -4,7 +4,7 @@ import random
 
 import ./conversation { Conversation }
 import ./encounter { Encounter }
-import ./officials { Official, most_breath }
+import ./officials { Official, least_breath, most_breath }
 import ./script { Deal, Script }
 
 // These keep the page from stalling while it searches. After its fussy tries, the dealer settles
@@ -12,8 +12,6 @@ import ./script { Deal, Script }
 const most_words = 16
 const fussy_tries = 30
 const most_tries = 500
-
-const least_breath = 4
 
 // The same number always gives the same encounter, so a rematch can be reloaded or shared.
 pub fn numbered(official: Official, number: Int) -> Encounter {

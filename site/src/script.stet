@@ -8,7 +8,7 @@ pub type Prepared = Text where it.has('_')
 // A word has a line for each side, since it can be dealt to either.
 pub data Rhyme { word: Word, plea: Prepared, evasion: Prepared }
 
-// A fixed couplet, which opens or closes a poem.
+// A fixed couplet, which opens or closes a poem, or hands over a bribe.
 pub data Exchange { visitor: Text, official: Text }
 
 pub data Family { sound: Sound, rhymes: List<Rhyme>, surrender: Prepared, farewell: Exchange }
@@ -21,7 +21,9 @@ pub data Script {
   lesson: Text,
   bars_repeats: Bool = false,
   first_deal: Deal,
+  first_bargain: Deal,
   greeting: Exchange,
+  bribery: Exchange,
   dismissal: Exchange,
   families: List<Family>,
 }
@@ -38,8 +40,8 @@ pub spec fn Script.fits(self, board: Board) -> Bool {
     and every ending in board.pleas + board.evasions { @has_lines_for(ending) }
 }
 
-pub fn Script.board(self, deal: Deal) -> Board {
-  claim @fits(result)
+pub fn Script.board(self, deal: Deal, takes_bribe: Bool = false) -> Board {
+  claim @fits(result) and result.takes_bribe == takes_bribe
 
   // Each side gets its own words and the shared ones, in all of their sounds.
   claim every ending: Ending {
@@ -55,6 +57,7 @@ pub fn Script.board(self, deal: Deal) -> Board {
     // Shared words come first, so that an official with nothing to lose spends those out of spite.
     evasions: @endings(deal.shared + deal.official),
     bars_repeats: @bars_repeats,
+    takes_bribe,
   }
 }
 

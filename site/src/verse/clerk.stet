@@ -11,9 +11,18 @@ pub const verse = Script {
     shared: ["vow", "bow", "no", "slow", "dough"],
     official: ["brow", "plough", "sow"],
   },
+  first_bargain: Deal {
+    visitor: ["no", "allow", "toe", "ago"],
+    shared: ["bow", "vow"],
+    official: ["dough", "brow", "plough", "row", "how"],
+  },
   greeting: Exchange {
     official: "Take a ticket. We’re calling for number sixteen.",
     visitor: "Mine’s nine thousand and four. Tell me, when am I seen?",
+  },
+  bribery: Exchange {
+    visitor: "You will find I have stapled a swede to my form.",
+    official: "How improper! One word, then. Oh, look, it’s still warm.",
   },
   dismissal: Exchange {
     visitor: "I give up. I have nothing whatever to add.",

@@ -11,9 +11,18 @@ pub const verse = Script {
     shared: ["guide", "four", "war", "door", "pour", "snore", "deal"],
     official: ["tide", "wide", "bride", "more", "wheel"],
   },
+  first_bargain: Deal {
+    visitor: ["tide", "cried", "keel", "deal"],
+    shared: ["guide", "snore", "shore"],
+    official: ["side", "wheel", "bride", "dyed", "meal", "wide"],
+  },
   greeting: Exchange {
     official: "That’s my river you’re looking at. Kindly don’t stare.",
     visitor: "But I’m here, and the rest of the town’s over there.",
+  },
+  bribery: Exchange {
+    visitor: "Here’s a goat, name of Susan. She’s longing to crew.",
+    official: "Have a word, then. She’s eaten the anchor. She’ll do.",
   },
   dismissal: Exchange {
     visitor: "I have nothing to add, and the daylight grows dim.",

@@ -11,9 +11,18 @@ pub const verse = Script {
     shared: ["tea", "fee", "quay", "brie", "coat"],
     official: ["decree", "moat"],
   },
+  first_bargain: Deal {
+    visitor: ["fee", "coat", "knee"],
+    shared: ["quay", "three", "decree"],
+    official: ["note", "tea", "moat", "brie", "flea"],
+  },
   greeting: Exchange {
     official: "Who goes there? Go away. It is dreadfully late.",
     visitor: "I have come for the thing that will open this gate.",
+  },
+  bribery: Exchange {
+    visitor: "Would you care for two cows? They fell off of a cart.",
+    official: "Take a word, and be quick. I’m a cowherd at heart.",
   },
   dismissal: Exchange {
     visitor: "I have said all I can. Was it nearly enough?",

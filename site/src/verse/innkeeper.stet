@@ -11,9 +11,18 @@ pub const verse = Script {
     shared: ["bread", "shed", "said", "need"],
     official: ["read", "lead", "dead"],
   },
+  first_bargain: Deal {
+    visitor: ["steed", "dead", "read", "need"],
+    shared: ["tweed", "bread"],
+    official: ["head", "instead", "shed", "said", "lead"],
+  },
   greeting: Exchange {
     official: "This is Bolster’s Hotel, and we’re full for the night.",
     visitor: "Then the sign saying VACANCIES can’t be quite right.",
+  },
+  bribery: Exchange {
+    visitor: "Let me slip you this eel. You may call it a tip.",
+    official: "Oh, it loves me! One word, then. I’m losing my grip.",
   },
   dismissal: Exchange {
     visitor: "I have no more to say. I can manage a yawn.",

@@ -12,9 +12,18 @@ pub const verse = Script {
     shared: ["deduce", "news", "jail", "bail", "veil"],
     official: ["goose", "excuse", "choose"],
   },
+  first_bargain: Deal {
+    visitor: ["bail", "veil", "use", "abuse"],
+    shared: ["goose", "tale"],
+    official: ["scale", "deduce", "juice", "excuse", "snooze"],
+  },
   greeting: Exchange {
     official: "You are charged with the jumping of queues. It’s a crime.",
     visitor: "Can we settle this quickly? I haven’t much time.",
+  },
+  bribery: Exchange {
+    visitor: "Here’s a crow for your lordship. He’s not very big.",
+    official: "Take a word. I saw nothing. He’ll nest in my wig.",
   },
   dismissal: Exchange {
     visitor: "The defense has run dry, and is taking a rest.",

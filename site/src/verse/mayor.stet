@@ -12,9 +12,18 @@ pub const verse = Script {
     shared: ["nose", "suppose", "close", "house", "spouse", "grouse"],
     official: ["froze", "vows", "sows", "gross"],
   },
+  first_bargain: Deal {
+    visitor: ["toes", "verbose", "nose", "allows"],
+    shared: ["close", "suppose", "spouse"],
+    official: ["house", "browse", "rows", "froze", "bows"],
+  },
   greeting: Exchange {
     official: "I’m the Mayor. It was I who commissioned the curse.",
     visitor: "And one word from your lips puts an end to all verse.",
+  },
+  bribery: Exchange {
+    visitor: "Here are shoes, from a friend, for your coming campaign.",
+    official: "I shall run in them! Borrow a word. Don’t explain.",
   },
   dismissal: Exchange {
     visitor: "I have run out of things I can possibly say.",
