@@ -1,5 +1,6 @@
 // Small boards for the tests of the rules, and a slow, plain model to compare the search with.
 import ./board { Board }
+import ./conversation { Conversation }
 import ./sounds { Ending, Sound }
 
 pub fn ending(word: Str, sound: Sound) -> Ending { Ending { word, sound } }
@@ -9,6 +10,15 @@ pub fn endings(words: Str, sound: Sound) -> List<Ending> {
 }
 
 pub fn spelled(list: [Ending]) -> Text { list.map(item => item.word).join(" ") }
+
+// Speaks every conversation in which nothing is bought.
+pub fn expect_no_honest_win(talk: Conversation) {
+  expect talk.outcome()?.is_win() != true
+  for plea in talk.encounter.board.pleas {
+    var next = copy talk
+    if next.speak(plea) { expect_no_honest_win(next) }
+  }
+}
 
 pub type Sounding = like_now | like_crow | either_way
 pub type Holder = visitor | official | both

@@ -1,5 +1,5 @@
 import ./advice { hints_win_a_prize }
-import ./boards { spelled }
+import ./boards { expect_no_honest_win, spelled }
 import ./conversation { Conversation }
 import ./transcript
 
@@ -100,14 +100,6 @@ test "each first bargain is won on its last breath" {
   expect spelled(talk.couplets.map(couplet => couplet.reply)) == replies
   expect talk.outcome()?.is_win() == true and talk.breath_left() == 0 and talk.has_bribed()
   expect hints_win_a_prize(talk.encounter)
-}
-
-fn expect_no_honest_win(talk: Conversation) {
-  expect talk.outcome()?.is_win() != true
-  for plea in talk.encounter.board.pleas {
-    var next = copy talk
-    if next.speak(plea) { expect_no_honest_win(next) }
-  }
 }
 
 test "no way of playing a first bargain wins a prize without the bribe" {

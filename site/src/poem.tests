@@ -122,3 +122,12 @@ test "the couplet that hands over a bribe names the gift" {
   official = each(Official.all)
   expect official.script().bribery.visitor.contains(" {official.covets.name}")
 }
+
+test "however it's played, a numbered bargain ends as rhyming couplets with no ending twice" (
+  official: Official,
+  number: Int,
+  choices: [u8; 6],
+) {
+  set_time_limit(120s)
+  expect_a_whole_poem(official, rematch.numbered(official, number, is_bargain: true), choices)
+}

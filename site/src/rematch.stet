@@ -1,5 +1,5 @@
-// Deals an official's words afresh. Chance only proposes the deals: each has to pass
-// `Encounter.on`, which refuses any that can't be won.
+// Deals an official's words afresh, for a rematch or a bargain. Chance only proposes the deals:
+// each has to pass `Encounter.on`, which refuses any that can't be won, or that needs no bribe.
 import random
 
 import ./conversation { Conversation }
@@ -14,29 +14,39 @@ const fussy_tries = 30
 const most_tries = 500
 
 // The same number always gives the same encounter, so a rematch can be reloaded or shared.
-pub fn numbered(official: Official, number: Int) -> Encounter {
+pub fn numbered(official: Official, number: Int, is_bargain: Bool = false) -> Encounter {
   claim official.script().fits(result.board) and result.breath <= most_breath
+  claim result.board.takes_bribe == is_bargain
+  claim if is_bargain { least_breath <= result.breath }
   claim terminates
-  claim never panics except ["deep recursion", Official.first_encounter]
+  claim never panics except ["deep recursion", Official.first_encounter, Official.first_bargain]
 
   var rng = random.new(number)
   var fallback: Encounter? = none
   for tries in 0..most_tries {
     if tries >= fussy_tries and fallback is not none { break }
-    encounter = propose(official.script(), edit rng) else continue
+    encounter = propose(official.script(), is_bargain, edit rng) else continue
     if not is_obvious(encounter) { return encounter }
     fallback = encounter
   }
 
-  fallback else official.first_encounter()
+  fallback else if is_bargain { official.first_bargain() } else { official.first_encounter() }
 }
 
-fn propose(script: Script, edit rng: random.Rng) -> Encounter? {
+fn propose(script: Script, is_bargain: Bool, edit rng: random.Rng) -> Encounter? {
   claim if result is some(made) {
-    script.fits(made.board) and least_breath <= made.breath <= most_breath
+    script.fits(made.board)
+      and made.board.takes_bribe == is_bargain
+      and least_breath <= made.breath <= most_breath
   }
 
-  board = script.board(shuffled_deal(script, edit rng))
+  deal = if is_bargain {
+    shuffled_bargain(script, edit rng)
+  } else {
+    shuffled_deal(script, edit rng)
+  }
+
+  board = script.board(deal, takes_bribe: is_bargain)
   is_guarded = script.sounds().all(sound => board.evasions.any(evasion => evasion.sound == sound))
   if not is_guarded { return none }
   encounter = try Encounter.on(board, most_breath)
@@ -47,6 +57,28 @@ fn shuffled_deal(script: Script, edit rng: random.Rng) -> Deal {
   var deal = Deal {}
   for word in rng.sample(script.words(), most_words) {
     match rng.below(8) {
+      0..=2 => deal.visitor.push(word)
+      3..=5 => deal.shared.push(word)
+      else => deal.official.push(word)
+    }
+  }
+
+  deal
+}
+
+// A bribe makes the search much longer, so a bargain has only eleven words. Most are the rhymes of
+// one prize, or the official would seldom last four breaths.
+fn shuffled_bargain(script: Script, edit rng: random.Rng) -> Deal {
+  var words = script.words()
+  rng.shuffle(edit words)
+  prize = rng.choice(script.sounds().filter(sound => sound.gift.is_prize))
+  words.sort_by(word => script.endings([word]).all(ending => ending.sound != prize))
+  words.truncate(11)
+  rng.shuffle(edit words)
+
+  var deal = Deal {}
+  for at, word in words {
+    match at {
       0..=2 => deal.visitor.push(word)
       3..=5 => deal.shared.push(word)
       else => deal.official.push(word)

@@ -3,7 +3,7 @@ import sha256
 
 import ./advice { hints_win_a_prize }
 import ./board { Board }
-import ./boards { spelled }
+import ./boards { expect_no_honest_win, spelled }
 
 // The visitor's words, the official's and the breath. Their order decides a tie between replies.
 fn layout(encounter: Encounter) -> Text {
@@ -20,10 +20,10 @@ fn replies(encounter: Encounter) -> Text {
   spelled(talk.couplets.map(couplet => couplet.reply))
 }
 
-fn fingerprint(official: Official) -> Text {
+fn fingerprint(official: Official, is_bargain: Bool = false) -> Text {
   var played = ""
   for number in 1..=20 {
-    encounter = numbered(official, number)
+    encounter = numbered(official, number, is_bargain: is_bargain)
     played.add("{layout(encounter)} / {replies(encounter)}\n")
   }
 
@@ -93,4 +93,29 @@ test "the ride, which is out of reach at first, can be won in a rematch" {
     pleas = encounter.board.pleas.filter(plea => plea.sound == :ide)
     Encounter.on(Board { ..encounter.board, pleas }, encounter.breath) is not none
   })
+}
+
+test "a numbered bargain is a new one, which the hints can win and honest play can't" (
+  official: Official,
+  number: Int,
+) {
+  set_time_limit(120s)
+  bargain = numbered(official, number, is_bargain: true)
+  expect bargain != official.first_bargain() and 4 <= bargain.breath <= 6
+  expect hints_win_a_prize(bargain)
+  expect_no_honest_win(Conversation(bargain))
+}
+
+// People have links to these too.
+test "each official's first twenty bargains have the words and replies that they always had" {
+  set_time_limit(120s)
+  (official, recorded) = each(
+    (Official.gatekeeper, "deaf94ca5ebf"),
+    (Official.ferrywoman, "2fe417bddede"),
+    (Official.innkeeper, "605d490f7d82"),
+    (Official.clerk, "bbfb10448c22"),
+    (Official.judge, "11aa3209f6df"),
+    (Official.mayor, "c6609c9e449c"),
+  )
+  expect fingerprint(official, is_bargain: true) == recorded
 }
