@@ -5,11 +5,11 @@ import ./advice { advise }
 import ./composer { focus_field }
 import ./conversation { Conversation }
 
-pub view Controls(talk: Conversation, on.take_back, on.start_over) {
+pub view Controls(talk: Conversation, can_speak: Bool, on.take_back, on.start_over) {
   var hint = ""
 
   task forget_hint {
-    restart on talk
+    restart on talk, can_speak
 
     @hint = ""
   }
@@ -21,7 +21,7 @@ pub view Controls(talk: Conversation, on.take_back, on.start_over) {
     <div class="buttons">
       <button
         class="ghost small"
-        disabled={talk.outcome() is some(:gave(_))}
+        disabled={not can_speak or talk.outcome() is some(:gave(_))}
         on.click={
           @hint = hint_for(talk)
           if talk.outcome() is none { focus_field() }
@@ -55,8 +55,15 @@ pub view Controls(talk: Conversation, on.take_back, on.start_over) {
 
 fn hint_for(talk: Conversation) -> Text {
   match advise(talk) {
-    :end_on(plea) =>
-      "Your muse whispers: try {plea.word.upper_ascii()}, to rhyme with {plea.sound.label()}."
+    :end_on(plea) => {
+      price = if talk.encounter.board.sells(plea) {
+        " It has to be bought with your bribe."
+      } else {
+        ""
+      }
+
+      "Your muse whispers: try {plea.word.upper_ascii()}, to rhyme with {plea.sound.label()}.{price}"
+    }
     :take_back(count) => "Your muse sighs: you can’t win from here. Take back {count.with_noun("couplet", "couplets")}."
   }
 }

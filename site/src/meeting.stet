@@ -4,6 +4,7 @@ import icons { Icon }
 import router
 
 import ./app { Frame }
+import ./bribe { Bribe }
 import ./composer { Composer, focus_field }
 import ./controls { Controls }
 import ./manuscript { Verses }
@@ -21,14 +22,29 @@ import ./winnings { Keepsake }
 const rematch_count = 99_999
 
 view Meeting(official: Official, deal: Int?, edit said: Text = "") at "/meet/{official}" in Frame {
+  <Audience official={official} deal={deal} is_bargain={false} said={edit @said}/>
+}
+
+view Bargain(
+  official: Official,
+  deal: Int?,
+  edit said: Text = "",
+) at "/bargain/{official}" in Frame {
+  <Audience official={official} deal={deal} is_bargain={true} said={edit @said}/>
+}
+
+view Audience(official: Official, deal: Int?, is_bargain: Bool, edit said: Text) {
   live encounter = if deal is some(number) {
-    rematch.numbered(official, number)
+    rematch.numbered(official, number, is_bargain: is_bargain)
+  } else if is_bargain {
+    official.first_bargain()
   } else {
     official.first_encounter()
   }
 
   live talk = transcript.replay(@encounter, @said)
   live lines = poem.compose(official.script(), @talk)
+  live can_speak = not is_bargain or satchel.contents.has(official.covets)
 
   // In a narrow window the poem scrolls. It's laid out from the bottom, so 0 is its latest line.
   task show_latest_line {
@@ -38,6 +54,7 @@ view Meeting(official: Official, deal: Int?, edit said: Text = "") at "/meet/{of
   }
 
   fn speak(plea: Ending) {
+    if not @can_speak { return }
     @said = transcript.after_speaking(@talk, plea)
     if @talk.outcome() is some(:gave(gift)) { satchel.keep(Keepsake { gift, lines: @lines }) }
     if @talk.outcome() is none { focus_field() }
@@ -48,11 +65,13 @@ view Meeting(official: Official, deal: Int?, edit said: Text = "") at "/meet/{of
   <title>"The {official.title} · Cornered by a Rhyme"</title>
   <main class="meeting">
     <Stage official={official} talk={@talk}/>
-    <Lesson official={official} is_rematch={deal is not none}/>
+    <Lesson official={official} is_bargain={is_bargain} is_rematch={deal is not none}/>
     <section class="paper manuscript" aria-label="The poem">
       <header>
         <p class="eyebrow">
-          {official.place} if deal is some(number) { " · Rematch {number}" }
+          {official.place}
+          if is_bargain { " · Hard bargain" } else if deal is not none { " · Rematch" }
+          if deal is some(number) { " {number}" }
         </p>
         <h1>"The {official.title}"</h1>
         <p class="predicament">{official.script().predicament}</p>
@@ -62,31 +81,50 @@ view Meeting(official: Official, deal: Int?, edit said: Text = "") at "/meet/{of
       </div>
       if @talk.outcome() is some(outcome) {
         <Verdict official={official} outcome={outcome} lines={@lines} on.retry={@said = ""}/>
-      } else {
+      } else if @can_speak {
         <Composer official={official} talk={@talk} on.speak={speak(value)}/>
       }
-      <Controls talk={@talk} on.take_back={take_back()} on.start_over={@said = ""}/>
+      if is_bargain {
+        <Bribe official={official} talk={@talk} is_wanting={not @can_speak}/>
+      }
+      <Controls
+        talk={@talk}
+        can_speak={@can_speak}
+        on.take_back={take_back()}
+        on.start_over={@said = ""}
+      />
     </section>
-    <RhymeBook official={official} talk={@talk} on.speak={speak(value)}/>
-    <Deals official={official} is_rematch={deal is not none}/>
+    <RhymeBook official={official} talk={@talk} can_speak={@can_speak} on.speak={speak(value)}/>
+    <Deals official={official} is_bargain={is_bargain} is_rematch={deal is not none}/>
   </main>
 }
 
-view Lesson(official: Official, is_rematch: Bool) {
+view Lesson(official: Official, is_bargain: Bool, is_rematch: Bool) {
   <p class="lesson">
-    if is_rematch {
+    if is_bargain {
+      "Once, the {official.covets.name} will buy you a word that’s only the {official.title}’s. "
+      "Type or tap it, and it costs a breath like any other. You can’t win without it, so pick "
+      "your moment. "
+    } else if is_rematch {
       "The words have been dealt afresh, and you have just enough breath to win. "
-      if official.script().bars_repeats { "You still can’t use the same sound twice running." }
     } else {
       {official.script().lesson}
+    }
+    if (is_bargain or is_rematch) and official.script().bars_repeats {
+      "You still can’t use the same sound twice running."
     }
   </p>
 }
 
-view Deals(official: Official, is_rematch: Bool) {
+view Deals(official: Official, is_bargain: Bool, is_rematch: Bool) {
   fn deal_again() {
     number = 1 + Random.below(rematch_count)
-    router.push("/meet/{official.name}?deal={number}")
+    if is_bargain {
+      router.push("/bargain/{official.name}?deal={number}")
+    } else {
+      router.push("/meet/{official.name}?deal={number}")
+    }
+
     focus_field()
   }
 
@@ -94,6 +132,9 @@ view Deals(official: Official, is_rematch: Bool) {
     <button class="link" on.click={deal_again()}>
       <Icon name={icons.shuffle}/>"Deal new words"
     </button>
-    if is_rematch { <a href="/meet/{official.name}">"Back to the first deal"</a> }
+    if is_bargain and is_rematch {
+      <a href="/bargain/{official.name}">"Back to the first bargain"</a>
+    }
+    if is_bargain or is_rematch { <a href="/meet/{official.name}">"Back to the first deal"</a> }
   </div>
 }

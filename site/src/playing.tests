@@ -1,5 +1,19 @@
 // Steps and questions that the page tests share.
-import test_tabs { BrowserTab, css }
+import json
+import test_tabs { BrowserTab, css, open_blank_tab }
+
+import ./sounds { Gift }
+import ./winnings { Keepsake, Winnings }
+
+// Opens a page with just these gifts in the anthology.
+pub fn open_with(gifts: [Gift], address: Str) -> BrowserTab {
+  var mine = Winnings()
+  for gift in gifts { mine.add(Keepsake { gift, lines: [] }) }
+  tab = open_blank_tab()
+  tab.store(:local, "winnings", json.encode(mine))
+  tab.visit(address)
+  tab
+}
 
 // Types each of these words, and presses Enter after it.
 pub fn enter(tab: BrowserTab, words: Str) {

@@ -43,6 +43,7 @@
 }
 
 .tile {
+  position: relative;
   display: inline-flex;
   flex-direction: column;
   align-items: center;
@@ -72,6 +73,18 @@
   text-transform: uppercase;
   white-space: nowrap;
   color: inherit;
+}
+.price-tag {
+  position: absolute;
+  top: -0.3rem;
+  left: -0.2rem;
+  padding: 0 0.2rem;
+  border-radius: 0.15rem;
+  background: #9fdcd8;
+  font: 700 0.56rem/1.15 var(--font-label);
+  text-transform: uppercase;
+  color: var(--ink);
+  rotate: -6deg;
 }
 
 .last-resort {

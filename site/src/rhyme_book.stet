@@ -6,7 +6,7 @@ import ./officials { Official }
 import ./sounds { Ending }
 import ./stock { Stock, Tile, stock_of }
 
-pub view RhymeBook(official: Official, talk: Conversation, on.speak: Ending) {
+pub view RhymeBook(official: Official, talk: Conversation, can_speak: Bool, on.speak: Ending) {
   <section class="rhyme-book" aria-label="The words in play">
     <div class="holders" aria-hidden="true">
       <span class="yours">"Only you"</span>
@@ -23,14 +23,18 @@ pub view RhymeBook(official: Official, talk: Conversation, on.speak: Ending) {
         aria-label="Rhymes with {sound.label()}"
       >
         <div class="hand yours" role="group" aria-label="Only you">
-          <Pleas tiles={words.visitor} on.speak={on.speak(value)}/>
+          <Pleas tiles={words.visitor} can_speak={can_speak} on.speak={on.speak(value)}/>
         </div>
         <div class="hand shared" role="group" aria-label="Shared">
-          <Pleas tiles={words.shared} on.speak={on.speak(value)}/>
+          <Pleas tiles={words.shared} can_speak={can_speak} on.speak={on.speak(value)}/>
         </div>
         <div class="hand theirs" role="group" aria-label="Only the {official.title}">
-          for tile in words.official key tile.ending.word {
-            <span class="tile" data-spent-by={tile.spent_by?.name}><Word tile={tile}/></span>
+          if talk.encounter.board.takes_bribe {
+            <Pleas tiles={words.official} can_speak={can_speak} is_for_sale={true} on.speak={on.speak(value)}/>
+          } else {
+            for tile in words.official key tile.ending.word {
+              <span class="tile" data-spent-by={tile.spent_by?.name}><Word tile={tile}/></span>
+            }
           }
         </div>
         <LastResort words={words}/>
@@ -39,16 +43,20 @@ pub view RhymeBook(official: Official, talk: Conversation, on.speak: Ending) {
   </section>
 }
 
-view Pleas(tiles: [Tile], on.speak: Ending) {
+view Pleas(tiles: [Tile], can_speak: Bool, is_for_sale: Bool = false, on.speak: Ending) {
+  verb = if is_for_sale { "Buy" } else { "Say" }
+
   for tile in tiles key tile.ending.word {
+    is_open = can_speak and tile.can_be_said
     <button
       class="plain tile"
-      aria-label="Say {tile.ending.word}, to rhyme with {tile.ending.sound.gift.name}"
+      aria-label="{verb} {tile.ending.word}, to rhyme with {tile.ending.sound.gift.name}"
       data-spent-by={tile.spent_by?.name}
-      disabled={not tile.can_be_said}
+      disabled={not is_open}
       on.click={on.speak(tile.ending)}
     >
       <Word tile={tile}/>
+      if is_for_sale and is_open { <span class="price-tag">"Buy"</span> }
     </button>
   }
 }

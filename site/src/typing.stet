@@ -6,7 +6,7 @@ import ./poem
 import ./script { Script }
 import ./sounds { Ending }
 
-pub type Refusal = spent | barred | officials_only | last_resort | unknown
+pub type Refusal = spent | barred | officials_only | bribe_used | last_resort | unknown
 
 // A word that can be said has one ending for each way of saying it.
 pub type Meaning = nothing | sayable(List<Ending>) | refused(Refusal)
@@ -41,7 +41,11 @@ fn refusal_of(word: Str, talk: Conversation, script: Script) -> Refusal {
   board = talk.encounter.board
   if poem.compose(script, talk).any(line => tidy(line.parts().1) == word) { return :spent }
   if board.pleas.any(plea => plea.word == word) { return :barred }
-  if board.evasions.any(evasion => evasion.word == word) { return :officials_only }
+  if board.evasions.any(evasion => evasion.word == word) {
+    if not board.takes_bribe { return :officials_only }
+    return if talk.has_bribed() { :bribe_used } else { :barred }
+  }
+
   if script.sounds().any(sound => sound.gift.name == word) { return :last_resort }
   :unknown
 }
@@ -52,6 +56,7 @@ pub fn explain(refusal: Refusal, word: Str, title: Str) -> Text {
     :spent => "{shouted} is spent. Nobody may end on the same word twice."
     :barred => "{shouted} must wait. The {title} won’t hear the same sound twice running."
     :officials_only => "Only the {title} has a line for {shouted}."
+    :bribe_used => "Your bribe is used, so only the {title} has a line for {shouted}."
     :last_resort => "It’s no good your saying {shouted}. It has to come from the {title}."
     :unknown => "You have no line for {shouted}. Choose one of your own words, or a shared one."
   }
