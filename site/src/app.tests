@@ -1,7 +1,8 @@
 import test_tabs { css, open_blank_tab, open_tab }
 
 import ./officials { Official }
-import ./playing { enter, poem_endings }
+import ./playing { enter, open_with, poem_endings }
+import ./sounds { Gift }
 
 with test_tabs
 
@@ -10,7 +11,10 @@ test "every screen fits a small phone" {
   tab = open_tab("/meet/gatekeeper?said=coat.oat")
   tab.resize(340, 700)
   tab.click("Say throat, to rhyme with goat")
-  for address in ["/", "/anthology", "/meet/ferrywoman", "/meet/mayor?said=house.owz"] {
+  for address in [
+    "/", "/anthology", "/meet/ferrywoman", "/meet/mayor?said=house.owz", "/bargain/ferrywoman",
+    "/bargain/mayor?deal=99999",
+  ] {
     tab.visit(address)
     expect not tab.overflows_horizontally(css("html"))
   }
@@ -59,7 +63,9 @@ test "clicking and typing at random breaks nothing" {
 
 test "in a wide window, a meeting scrolls no further than what's in it" {
   set_time_limit(120s)
-  tab = open_tab("/meet/{each("gatekeeper", "mayor", "mayor?deal=31415")}")
+  tab = open_tab(
+    each("/meet/gatekeeper", "/meet/mayor", "/meet/mayor?deal=31415", "/bargain/judge")
+  )
   tab.resize(1280, 800)
   ends = tab.bounding_boxes(css(".manuscript, .lesson, .deals")).map(box => box.y + box.height)
   margin = 20.0
@@ -70,14 +76,34 @@ test "in a wide window, a meeting scrolls no further than what's in it" {
 
 test "on a phone, the lesson is on the first screen, above anything to play with" {
   set_time_limit(120s)
-  tab = open_blank_tab()
+  tab = open_with(Gift.all, "/")
   tab.resize(390, 700)
+  kind = each("meet", "bargain")
   for official in Official.all {
-    tab.visit("/meet/{official.name}")
+    tab.visit("/{kind}/{official.name}")
     lesson = tab.bounding_box(css(".lesson"))
     expect 0.0 <= lesson.y and lesson.y + lesson.height <= 700.0
     for control in tab.bounding_boxes(css("#ending, .tile")) {
       expect lesson.y + lesson.height <= control.y
     }
   }
+}
+
+test "in a narrow window, buying a word shows both of its couplets, and moves no word" {
+  set_time_limit(120s)
+  tab = open_with(Gift.all, "/")
+  tab.set_reduced_motion(true)
+  tab.resize(each(340, 390, 700), 1600)
+  for official in Official.all {
+    tab.visit("/bargain/{official.name}")
+    rows = tab.bounding_boxes(css(".family"))
+    tab.click(css(".family:has(.prize):nth-child(2) .theirs .tile:first-child"))
+    expect tab.bounding_boxes(css(".family")) == rows
+    expect tab.bounding_box(css(".ongoing")).y <= tab.bounding_box(css(".verses li:nth-child(3)")).y
+  }
+}
+
+test "clicking and typing at random in a bargain breaks nothing" {
+  set_time_limit(120s)
+  open_with(Gift.all, "/bargain/judge").run_random_steps(40)
 }

@@ -10,6 +10,7 @@
   animation: appear 0.3s var(--wait) backwards;
 }
 .verses li:nth-child(even) { --wait: var(--pause); margin-bottom: 0.6rem }
+.verses li.hasty { --wait: 0s }
 
 /* A finished poem's last couplet waits for the one before it. */
 .finished li:nth-last-child(2) { --wait: calc(var(--pause) * 2) }

@@ -5,10 +5,11 @@ import widgets/toasts
 
 import ./poem { Line }
 
-pub view Verses(lines: [Line], title: Str, is_finished: Bool) {
+// The line that accepts a bribe doesn't wait, since the couplet after it arrives at the same time.
+pub view Verses(lines: [Line], title: Str, is_finished: Bool, acceptance: Str? = none) {
   <ol class="verses" class.finished={is_finished}>
     for line in lines key line.text {
-      <li><Verse line={line} title={title}/></li>
+      <li class.hasty={line.text == acceptance}><Verse line={line} title={title}/></li>
     }
   </ol>
 }

@@ -53,9 +53,15 @@
     padding-top: 0.5rem;
     mask: linear-gradient(transparent, #000 0.5rem);
   }
+  .bargain .ongoing { height: 8.4rem } /* A bought word brings two couplets at once. */
+  .bargain .ongoing > :global(.verses) { margin-bottom: auto }
   #poem:focus-visible { mask: none; outline-offset: 0 } /* The mask would hide the ring. */
   .manuscript { align-self: stretch; min-height: 0; padding-block: 0.6rem }
   .manuscript header { margin-bottom: 0.2rem; padding-bottom: 0.4rem }
   .manuscript h1 { font-size: 1.3rem }
   .predicament { margin: 0; font-size: 0.92rem; line-height: 1.25 }
+}
+
+@media (max-width: 560px) {
+  .bargain .ongoing { height: 12.6rem }
 }

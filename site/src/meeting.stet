@@ -63,7 +63,7 @@ view Audience(official: Official, deal: Int?, is_bargain: Bool, edit said: Text)
   fn take_back() { @said = transcript.after_taking_back(@talk) }
 
   <title>"The {official.title} · Cornered by a Rhyme"</title>
-  <main class="meeting">
+  <main class="meeting" class.bargain={is_bargain}>
     <Stage official={official} talk={@talk}/>
     <Lesson official={official} is_bargain={is_bargain} is_rematch={deal is not none}/>
     <section class="paper manuscript" aria-label="The poem">
@@ -77,7 +77,7 @@ view Audience(official: Official, deal: Int?, is_bargain: Bool, edit said: Text)
         <p class="predicament">{official.script().predicament}</p>
       </header>
       <div id="poem" role="log" class.ongoing={@talk.outcome() is none}>
-        <Verses lines={@lines} title={official.title} is_finished={@talk.outcome() is not none}/>
+        <Verses lines={@lines} title={official.title} is_finished={@talk.outcome() is not none} acceptance={official.script().bribery.official}/>
       </div>
       if @talk.outcome() is some(outcome) {
         <Verdict official={official} outcome={outcome} lines={@lines} on.retry={@said = ""}/>
@@ -102,9 +102,9 @@ view Audience(official: Official, deal: Int?, is_bargain: Bool, edit said: Text)
 view Lesson(official: Official, is_bargain: Bool, is_rematch: Bool) {
   <p class="lesson">
     if is_bargain {
-      "Once, the {official.covets.name} will buy you a word that’s only the {official.title}’s. "
-      "Type or tap it, and it costs a breath like any other. You can’t win without it, so pick "
-      "your moment. "
+      "A bargain takes one bribe to win. Type or tap a word that’s only the "
+      "{official.title}’s, and you buy it with the {official.covets.name}. It still costs a breath, "
+      "so pick your moment. "
     } else if is_rematch {
       "The words have been dealt afresh, and you have just enough breath to win. "
     } else {

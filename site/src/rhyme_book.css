@@ -74,10 +74,11 @@
   white-space: nowrap;
   color: inherit;
 }
+.theirs:has(button) { row-gap: 0.65rem; padding-top: 0.25rem } /* This is room for the tags. */
 .price-tag {
   position: absolute;
-  top: -0.3rem;
-  left: -0.2rem;
+  top: -0.5rem;
+  left: -0.15rem;
   padding: 0 0.2rem;
   border-radius: 0.15rem;
   background: #9fdcd8;
@@ -123,6 +124,7 @@
 
 @media (max-width: 560px) {
   .holders, .family { grid-template-columns: 1fr 1.35fr 1fr 4.2rem }
+  .rhyme-book:has(.theirs button) > * { grid-template-columns: 1fr 1fr 1.6fr 4.2rem }
   .holders { font-size: 0.58rem }
   .tile { padding-inline: 0.35rem; font-size: 0.95rem }
   .last-resort {

@@ -30,7 +30,12 @@ pub view RhymeBook(official: Official, talk: Conversation, can_speak: Bool, on.s
         </div>
         <div class="hand theirs" role="group" aria-label="Only the {official.title}">
           if talk.encounter.board.takes_bribe {
-            <Pleas tiles={words.official} can_speak={can_speak} is_for_sale={true} on.speak={on.speak(value)}/>
+            <Pleas
+              tiles={words.official}
+              can_speak={can_speak}
+              is_for_sale={true}
+              on.speak={on.speak(value)}
+            />
           } else {
             for tile in words.official key tile.ending.word {
               <span class="tile" data-spent-by={tile.spent_by?.name}><Word tile={tile}/></span>

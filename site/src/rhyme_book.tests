@@ -1,7 +1,7 @@
 import test_tabs { css, open_tab }
 
 import ./officials { Official }
-import ./playing { enter, poem_endings, words_in }
+import ./playing { enter, open_with, poem_endings, words_in }
 
 with test_tabs
 
@@ -70,7 +70,9 @@ test "on a phone, the barred label is clear of the headings" {
 test "whichever sound is barred, at any width, its label covers no text and moves no word" {
   set_time_limit(120s)
   official = each(Official.judge, Official.mayor)
-  tab = open_tab("/meet/{official.name}{each("", "?deal=31415")}")
+  address =
+    each("/meet/{official.name}", "/meet/{official.name}?deal=31415", "/bargain/{official.name}")
+  tab = open_with([official.covets], address)
   tab.set_reduced_motion(true)
   for width in [340, 390, 560, 700, 1010, 1280] {
     tab.resize(width, 1600)

@@ -23,7 +23,9 @@
 .bubble text { font: italic 700 25px var(--font-sans); text-anchor: middle; fill: var(--voice) }
 
 .handed-over { animation: hand-over 0.8s calc(var(--pause) * 1.4) ease-out backwards }
+.pocketed { animation: pocket 0.8s ease-out backwards }
 
+@keyframes pocket { from { opacity: 0; translate: -290px 0; rotate: -360deg } }
 @keyframes hand-over { from { opacity: 0; translate: 130px 0; rotate: 360deg } }
 @keyframes breathe { to { translate: 0 3px } }
 @keyframes tremble { to { translate: 1.5px 0 } }

@@ -10,18 +10,24 @@ import ./poem { Speaker }
 
 pub view Stage(official: Official, talk: Conversation) {
   feeling = mood_of(talk, official.script().sounds())
+  holding = if talk.has_bribed() { ", with the {official.covets.name}" } else { "" }
 
   <svg
     class="stage drawing"
     viewBox="0 0 600 260"
     role="img"
-    aria-label="The {official.title}, looking {feeling.name}"
+    aria-label="The {official.title}, looking {feeling.name}{holding}"
   >
     <Backdrop official={official}/>
     <g transform="translate(122 172)"><g class="actor"><Visitor officials_mood={feeling}/></g></g>
     <g transform="translate(446 122)">
       <g class="actor {feeling.name}"><Portrait official={official} mood={feeling}/></g>
     </g>
+    if talk.has_bribed() {
+      <g transform="translate(520 212) scale(1.2)">
+        <g class="pocketed"><Medallion gift={official.covets}/></g>
+      </g>
+    }
     if talk.couplets.last() is some(last) {
       // A new key makes new bubbles, so that they pop up again for each couplet.
       <g key={last.plea.word}>

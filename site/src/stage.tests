@@ -1,6 +1,6 @@
 import test_tabs { css, open_tab }
 
-import ./playing { enter, words_in }
+import ./playing { enter, open_with, words_in }
 
 with test_tabs
 
@@ -37,4 +37,18 @@ test "with two prizes to guard, the ferrywoman worries about the weaker" {
   tab = open_tab("/meet/ferrywoman")
   enter(tab, "four snore pour")
   expect tab.name_of(css(".stage")) == "The Ferrywoman, looking frantic"
+}
+
+test "the official holds the bribe from when it's used until it's taken back" {
+  tab = open_with([:eel], "/bargain/innkeeper")
+  enter(tab, "tweed bread")
+  expect tab.count(css(".pocketed")) == 0
+  for word in ["said", "dead"] {
+    enter(tab, word)
+    expect tab.attribute(css(".pocketed > g"), "data-gift") == "eel"
+  }
+
+  expect tab.name_of(css(".stage")) == "The Innkeeper, looking frantic, with the eel"
+  for _ in 0..2 { tab.click("Take it back") }
+  expect tab.count(css(".pocketed")) == 0
 }
