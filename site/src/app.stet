@@ -9,11 +9,11 @@ import ./sounds { Gift }
 import ./town
 import ./transcript
 
-// No screen can change what's saved, except by keeping a gift.
+// No screen can change what's saved, except by keeping a gift, with or without a seal.
 claim never uses Storage.set except [satchel.keep]
 
-// A gift is kept for speaking a word, and never for just showing a finished conversation.
-claim before satchel.keep(_) { transcript.after_speaking called }
+// Each is kept for speaking a word, and never for just showing a finished conversation.
+claim before satchel.keep(_, _) { transcript.after_speaking called }
 
 pub view Frame(children: view()) {
   <div class="frame light">

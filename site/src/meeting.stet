@@ -13,6 +13,7 @@ import ./poem
 import ./rematch
 import ./rhyme_book { RhymeBook }
 import ./satchel
+import ./seals
 import ./sounds { Ending }
 import ./stage { Stage }
 import ./transcript
@@ -56,7 +57,11 @@ view Audience(official: Official, deal: Int?, is_bargain: Bool, edit said: Text)
   fn speak(plea: Ending) {
     if not @can_speak { return }
     @said = transcript.after_speaking(@talk, plea)
-    if @talk.outcome() is some(:gave(gift)) { satchel.keep(Keepsake { gift, lines: @lines }) }
+    if @talk.outcome() is some(:gave(gift)) {
+      seal: Official? = if seals.is_earned_by(@talk) { official } else { none }
+      satchel.keep(Keepsake { gift, lines: @lines }, seal)
+    }
+
     if @talk.outcome() is none { focus_field() }
   }
 

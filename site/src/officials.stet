@@ -1,4 +1,6 @@
 // The town's officials, in the order that a visitor meets them.
+import json { Json }
+
 import ./encounter { Encounter }
 import ./script { Script }
 import ./sounds { Gift }
@@ -17,6 +19,8 @@ pub table Official | title: Str   | covets: Gift | place: Str {
   judge            | "Judge"      | :crow        | "The Court of Petty Sessions"
   mayor            | "Mayor"      | :shoes       | "The Town Hall Balcony"
 }
+
+pub Official is Json
 
 // No poem is longer than this many couplets, apart from its fixed ones.
 pub const most_breath = 6

@@ -1,6 +1,8 @@
-// Keeps the player's winnings in the browser.
+// Keeps the player's winnings and seals in the browser.
 import storage
 
+import ./officials { Official }
+import ./seals { Seals }
 import ./winnings { Keepsake, Winnings }
 
 // Only the area `:unsent` outlasts a crash of the browser.
@@ -10,22 +12,51 @@ live lasting = storage.slot("anthology", Winnings(), from_text: Winnings.from_sa
 live original =
   storage.slot("winnings", Winnings(), from_text: Winnings.from_saved, shows_notice: false)
 
+// Seals have their own two slots, since an older version of the page would drop them from the
+// winnings whenever it saved a gift.
+live lasting_seals = storage.slot("seals", Seals(), area: :unsent)
+live spare_seals = storage.slot("spare-seals", Seals(), shows_notice: false)
+
 pub live contents = @original.value.updated_by(@lasting.value)
+pub live bribed = @lasting_seals.value.list() + @spare_seals.value.list()
 
 // Whether something is saved, but no copy of it can be read.
 pub live is_unreadable = if @lasting.has_failed and @original.has_failed {
   @was_unreadable
 } else {
-  (@lasting.is_unreadable or @original.is_unreadable)
-    and (@lasting.is_unreadable or @lasting.found is none)
-    and (@original.is_unreadable or @original.found is none)
+  is_lost(
+    condition(@lasting.is_unreadable, @lasting.found is none),
+    condition(@original.is_unreadable, @original.found is none),
+  )
+}
+
+pub live are_seals_unreadable = if @lasting_seals.has_failed and @spare_seals.has_failed {
+  @were_seals_unreadable
+} else {
+  is_lost(
+    condition(@lasting_seals.is_unreadable, @lasting_seals.found is none),
+    condition(@spare_seals.is_unreadable, @spare_seals.found is none),
+  )
 }
 
 // After a failed save, `found` no longer tells whether a copy is missing.
 var was_unreadable = false
+var were_seals_unreadable = false
 
-pub fn keep(keepsake: Keepsake) {
+type Condition = whole | missing | damaged
+
+fn condition(cannot_be_read: Bool, has_no_value: Bool) -> Condition {
+  if cannot_be_read { :damaged } else if has_no_value { :missing } else { :whole }
+}
+
+fn is_lost(first: Condition, second: Condition) -> Bool {
+  [first, second].has(:damaged) and not [first, second].has(:whole)
+}
+
+// Keeps a gift, and the seal that came with it if there is one.
+pub fn keep(keepsake: Keepsake, seal: Official?) {
   @was_unreadable = @is_unreadable
+  @were_seals_unreadable = @are_seals_unreadable
 
   // An open tab still remembers copies that have been damaged, and a slot won't save what it
   // already remembers. So winning with the very same poem takes two saves.
@@ -34,6 +65,14 @@ pub fn keep(keepsake: Keepsake) {
   }
 
   save(keepsake)
+
+  // Every seal goes into both copies, which mends one that was damaged or couldn't be saved.
+  var sealed = copy @bribed
+  if seal is some(official) { sealed.push(official) }
+  if not sealed.is_empty() {
+    @lasting_seals.change(it => it.add(sealed))
+    @spare_seals.change(it => it.add(sealed))
+  }
 }
 
 // A slot copies any text that it can't read to another key, before it saves over it.

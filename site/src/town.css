@@ -97,3 +97,4 @@ li { margin: 0 }
   translate: -50% 0;
   rotate: -8deg;
 }
+.bribed { bottom: 3.1rem; border-color: var(--ink); background: var(--gold); color: var(--ink); rotate: 6deg }

@@ -26,6 +26,12 @@ view Town() at "/" in Frame {
     </div>
     <div class="streets">
       <Bylaws/>
+      if satchel.are_seals_unreadable {
+        <p class="notice paper" role="alert">
+          <strong>"Your saved seals couldn’t be read."</strong>
+          "What was saved hasn’t been erased, and you can still bargain for more."
+        </p>
+      }
       <ol class="officials" aria-label="The officials">
         for official in Official.all { <li><Door official={official}/></li> }
       </ol>
@@ -114,6 +120,7 @@ view Door(official: Official) {
       </div>
     </div>
     if is_cornered { <span class="seal">"Cornered"</span> }
+    if satchel.bribed.has(official) { <span class="seal bribed">"Bribed"</span> }
   </a>
 }
 
