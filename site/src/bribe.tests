@@ -26,7 +26,8 @@ fn is_silenced(tab: BrowserTab) -> Bool {
 }
 
 test "without the eel I can only read the Innkeeper's bargain, which says where to get it" {
-  tab = open_tab("/bargain/innkeeper")
+  tab = open_tab("/")
+  tab.click("The Innkeeper covets the eel. Drive a hard bargain")
   expect words_in(tab, ".tile b")
     == "dead read bread head instead shed said lead steed read need tweed lead"
   expect is_silenced(tab) and not holds_bribe(tab)
@@ -92,7 +93,8 @@ test "the replies and the hints count on the bribe" {
   expect hint(tab)
     == "Your muse whispers: try SAID, to rhyme with BED. It has to be bought with your bribe."
   enter(tab, "said")
-  expect words_in(tab, ".announcement p").starts_with("You have won a bed for the night.")
+  expect words_in(tab, ".announcement p")
+    == "You have won a bed for the night. The door has your “Bribed” seal."
 }
 
 test "with all of my words spent, the conversation goes on while the bribe could buy one" {

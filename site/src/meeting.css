@@ -20,7 +20,7 @@
   flex-wrap: wrap;
   align-content: start;
   gap: 0.5rem 1.5rem;
-  margin: -0.3rem 0.5rem 0;
+  margin: -0.4rem 0.5rem 0;
 }
 .deals > * { display: inline-flex; align-items: center; gap: 0.4rem; color: var(--gold) }
 

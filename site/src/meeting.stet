@@ -82,10 +82,21 @@ view Audience(official: Official, deal: Int?, is_bargain: Bool, edit said: Text)
         <p class="predicament">{official.script().predicament}</p>
       </header>
       <div id="poem" role="log" class.ongoing={@talk.outcome() is none}>
-        <Verses lines={@lines} title={official.title} is_finished={@talk.outcome() is not none} acceptance={official.script().bribery.official}/>
+        <Verses
+          lines={@lines}
+          title={official.title}
+          is_finished={@talk.outcome() is not none}
+          acceptance={official.script().bribery.official}
+        />
       </div>
       if @talk.outcome() is some(outcome) {
-        <Verdict official={official} outcome={outcome} lines={@lines} on.retry={@said = ""}/>
+        <Verdict
+          official={official}
+          is_bargain={is_bargain}
+          outcome={outcome}
+          lines={@lines}
+          on.retry={@said = ""}
+        />
       } else if @can_speak {
         <Composer official={official} talk={@talk} on.speak={speak(value)}/>
       }
@@ -141,5 +152,10 @@ view Deals(official: Official, is_bargain: Bool, is_rematch: Bool) {
       <a href="/bargain/{official.name}">"Back to the first bargain"</a>
     }
     if is_bargain or is_rematch { <a href="/meet/{official.name}">"Back to the first deal"</a> }
+    if not is_bargain {
+      <a href="/bargain/{official.name}">
+        "The {official.title} covets the {official.covets.name}. Drive a hard bargain"
+      </a>
+    }
   </div>
 }

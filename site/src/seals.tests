@@ -130,3 +130,14 @@ test "two tabs that bargain at once both keep their seals" {
 
   expect sealed(first) == "The Gatekeeper The Ferrywoman"
 }
+
+test "a link to a bargain whose prize I have says that the seal is still to be earned" {
+  tab = open_with([:eel, :bed], won_bed)
+  expect words_in(tab, ".announcement p")
+    == "You have won a bed for the night. The “Bribed” seal is still to be earned."
+  expect tab.is_visible("Play it from the start") and sealed(tab) == ""
+  tab.visit(won_bed)
+  tab.click("Take it back")
+  tab.click("Say read, to rhyme with bed")
+  expect tab.is_visible("On to the Clerk") and sealed(tab) == "The Innkeeper"
+}

@@ -62,6 +62,7 @@ h1 span { display: block; color: var(--gold) }
 .bylaws h2 { margin: 0 0 0.2rem; font-size: 1.25rem; font-style: italic; color: var(--gold) }
 .officials { grid-template-columns: repeat(auto-fit, minmax(min(21rem, 100%), 1fr)) }
 li { margin: 0 }
+.officials li { display: grid; grid-template-rows: 1fr auto }
 
 .door {
   --pause: 0s;
@@ -80,6 +81,20 @@ li { margin: 0 }
 .place { margin: 0 0 0.5rem; font-style: italic; line-height: 1.2; color: var(--faded) }
 .shelf { display: flex; gap: 0.3rem }
 
+.side-door {
+  --gift-size: 1.9rem;
+  display: flex;
+  align-items: center;
+  gap: 0.5rem;
+  margin-top: 0.5rem;
+  line-height: 1.2;
+  text-decoration: none;
+  color: var(--moonlight);
+}
+.side-door u { display: block; color: var(--gold) }
+.price { flex: none }
+.unpaid { opacity: 0.6; filter: grayscale(1) }
+
 .trophy { display: block }
 .trophy:not(.held) { opacity: 0.3; filter: grayscale(1) }
 
@@ -97,4 +112,11 @@ li { margin: 0 }
   translate: -50% 0;
   rotate: -8deg;
 }
-.bribed { bottom: 3.1rem; border-color: var(--ink); background: var(--gold); color: var(--ink); rotate: 6deg }
+.bribed {
+  top: 0.6rem;
+  bottom: auto;
+  border-color: var(--ink);
+  background: var(--gold);
+  color: var(--ink);
+  rotate: 6deg;
+}

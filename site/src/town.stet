@@ -33,7 +33,9 @@ view Town() at "/" in Frame {
         </p>
       }
       <ol class="officials" aria-label="The officials">
-        for official in Official.all { <li><Door official={official}/></li> }
+        for official in Official.all {
+          <li><Door official={official}/><SideDoor official={official}/></li>
+        }
       </ol>
     </div>
   </main>
@@ -55,7 +57,10 @@ view Horizon() {
 
 view Welcome() {
   <p class="welcome">
-    if satchel.contents.has(:prose) {
+    if Official.all.all(official => satchel.bribed.has(official)) {
+      "The curse is lifted, and all six officials are in your pocket. There is a crow on the "
+      "bench and a goat at the helm, and everyone agrees that the town has never been better run."
+    } else if satchel.contents.has(:prose) {
       "The curse is lifted. The townsfolk are out in the square, ending their sentences however "
       "they like. Someone has just said “orange,” and nothing happened."
     } else {
@@ -121,6 +126,17 @@ view Door(official: Official) {
     </div>
     if is_cornered { <span class="seal">"Cornered"</span> }
     if satchel.bribed.has(official) { <span class="seal bribed">"Bribed"</span> }
+  </a>
+}
+
+view SideDoor(official: Official) {
+  <a class="side-door" href="/bargain/{official.name}">
+    <span class="price" class.unpaid={not satchel.contents.has(official.covets)}>
+      <GiftIcon gift={official.covets}/>
+    </span>
+    <span>
+      "The {official.title} covets the {official.covets.name}. " <u>"Drive a hard bargain"</u>
+    </span>
   </a>
 }
 

@@ -1,6 +1,7 @@
 import test_tabs { css, open_tab }
 
-import ./playing { enter, poem_endings, words_in }
+import ./officials { Official }
+import ./playing { enter, open_with, poem_endings, words_in }
 
 with test_tabs
 
@@ -79,4 +80,41 @@ test "saved winnings that can't be read don't stop the game" {
   enter(tab, "tea quay knee three")
   tab.visit("/")
   expect words_in(tab, cornered) == "The Gatekeeper"
+}
+
+test "the town and each meeting say what's coveted, and lead to the bargain" {
+  official = each(Official.all)
+  tab = open_tab(each("/", "/meet/{official.name}", "/meet/{official.name}?deal=2"))
+  tab.click("The {official.title} covets the {official.covets.name}. Drive a hard bargain")
+  expect tab.address() == "/bargain/{official.name}"
+
+  // The gift is to be had from the official before.
+  tab.click(css(".bribe a"))
+  expect tab.address() == "/meet/{Official.all[(Int(official) + 5) % 6].name}"
+}
+
+test "the six bargains lead on to one another, and only all six seals change the welcome" {
+  set_time_limit(120s)
+  tab = open_with([:cows, :goat, :eel, :swede, :crow, :shoes, :prose], "/bargain/gatekeeper")
+  town = open_tab("/")
+  enter(tab, "quay decree fee flea")
+  tab.click("On to the Ferrywoman")
+  enter(tab, "guide tide cried wide")
+  tab.click("On to the Innkeeper")
+  enter(tab, "tweed bread said dead")
+  tab.click("Say read, to rhyme with bed")
+  tab.click("On to the Clerk")
+  tab.click("Say bow, to rhyme with crow")
+  enter(tab, "no vow allow how")
+  tab.click("On to the Judge")
+  enter(tab, "goose tale")
+  tab.click("Say use, to rhyme with loose")
+  enter(tab, "excuse abuse")
+  tab.click("On to the Mayor")
+  enter(tab, "verbose suppose spouse toes allows")
+  expect town.count(css(".bribed")) == 5 and town.has_text(css(".welcome"), "“orange,”")
+  enter(tab, "bows")
+  tab.click("Back to town")
+  expect tab.count(css(".bribed")) == 6 and tab.has_text(css(".welcome"), "in your pocket")
+  expect tab.is_visible("Anthology 12/16")
 }

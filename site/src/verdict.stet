@@ -5,10 +5,12 @@ import ./officials { Official }
 import ./poem { Line }
 import ./satchel
 
-pub view Verdict(official: Official, outcome: Outcome, lines: [Line], on.retry) {
+pub view Verdict(official: Official, is_bargain: Bool, outcome: Outcome, lines: [Line], on.retry) {
   // A link can end in a gift too, and only the anthology says whether it's the player's own.
   lacks_gift = outcome is :gave(gift) and not satchel.contents.has(gift)
   (headline, detail) = announce(outcome, official.title, lacks_gift)
+  brings_seal = is_bargain and outcome.is_win()
+  lacks_seal = brings_seal and not satchel.bribed.has(official)
 
   <div
     id="verdict"
@@ -20,13 +22,26 @@ pub view Verdict(official: Official, outcome: Outcome, lines: [Line], on.retry) 
     <div class="announcement">
       <h2>{headline}</h2>
       <p>{detail}</p>
+      if brings_seal and not lacks_gift {
+        <p>
+          if lacks_seal {
+            "The “Bribed” seal is still to be earned."
+          } else {
+            "The door has your “Bribed” seal."
+          }
+        </p>
+      }
     </div>
-    if lacks_gift {
+    if lacks_gift or lacks_seal {
       <button class="primary" on.click={on.retry()}>"Play it from the start"</button>
     } else if not outcome.is_win() {
       <button class="primary" on.click={on.retry()}>"Try again"</button>
     } else if official.next() is some(next) {
-      <a class="button primary" href="/meet/{next.name}">"On to the {next.title}"</a>
+      if is_bargain {
+        <a class="button primary" href="/bargain/{next.name}">"On to the {next.title}"</a>
+      } else {
+        <a class="button primary" href="/meet/{next.name}">"On to the {next.title}"</a>
+      }
     } else {
       <a class="button primary" href="/">"Back to town"</a>
     }

@@ -2,6 +2,7 @@
 import json
 
 KEY = json.dumps({"keepsakes": [{"gift": "key", "lines": [{"speaker": "official", "text": "My key."}]}]})
+CROW = json.dumps({"keepsakes": [{"gift": "crow", "lines": []}]})
 WON = "/meet/gatekeeper?said=tea.ee-quay.ee-knee.ee-three.ee"
 
 # Each has its address, something that it draws, and what's saved.
@@ -15,6 +16,8 @@ SCREENS = [
     (WON, ".verdict.won a.primary", KEY),
     ("/meet/mayor?deal=31415&said=sows.owz", ".composer", None),
     ("/meet/mayor?said=house.owz-nose.ohz", ".composer", None),
+    ("/bargain/judge", ".bribe a", None),
+    ("/bargain/judge?said=goose.ooss", ".price-tag", CROW),
     ("/nowhere", ".notice", None),
 ]
 
