@@ -115,6 +115,7 @@ pub fn lost_stays_lost(talk: Conversation, plea: Ending) -> Bool {
     talk.breath_left() - 1,
   )
   prove next.couplets.last() is some(last) and if last.gives_way() { not plea.sound.gift.is_prize }
+  prove next.has_bribed() == (talk.has_bribed() or talk.encounter.board.sells(plea))
   prove next.couplets.last() is some(last) and if not last.gives_way() { not can_still_win(next) }
   if next.outcome() is some(outcome) { not outcome.is_win() } else { advise(next) is :take_back(_) }
 }

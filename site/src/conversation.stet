@@ -2,8 +2,11 @@
 import ./board { Board, Position }
 import ./encounter { Encounter }
 import ./foresight { Search, is_beaten, is_safe }
+import ./honesty { has_honest_win, wins_honestly }
 import ./reply { best_evasion, stubbornest }
 import ./sounds { Ending, Gift, Sound }
+
+part proofs/conversation
 
 pub data Couplet { plea: Ending, reply: Ending }
 pub type Outcome = gave(Gift) | out_of_breath | out_of_words
@@ -35,6 +38,14 @@ pub type Conversation { pub readonly encounter: Encounter, pub readonly couplets
   // Each reply follows from the lines before it, so the same pleas always get the same answers.
   claim every at, couplet in @couplets {
     couplet.reply == answer_to(@encounter, @couplets[..at], couplet.plea)
+  }
+  // The official only gives way when no safe rhyme remains.
+  claim every at, couplet in @couplets {
+    if couplet.gives_way() {
+      every other in @encounter.board.evasions {
+        not is_safe(spoken(@couplets[..at]), couplet.plea, other)
+      }
+    }
   }
   // An official who bars repeats never hears the same sound in two couplets running.
   claim if @encounter.board.bars_repeats {
@@ -119,7 +130,7 @@ pub fn Conversation.open_pleas(self) -> List<Ending> { @encounter.board.open_ple
 pub fn Conversation.outcome(self) -> Outcome? {
   spec is_unbeaten = every couplet in @couplets { not couplet.gives_way() }
   spec has_breath = @couplets.size < @encounter.breath
-  spec has_word = any plea in @encounter.board.pleas + @encounter.board.evasions {
+  spec has_word = any plea: Ending {
     @encounter.board.offers(plea, @has_bribed())
       and not spoken(@couplets).has(plea.word)
       and @barred() != plea.sound
@@ -152,7 +163,21 @@ pub fn Conversation.outcome(self) -> Outcome? {
   if @couplets.last() is some(last) and last.gives_way() { return :gave(last.plea.sound.gift) }
   if @breath_left() == 0 { return :out_of_breath }
   if @open_pleas().is_empty() { return :out_of_words }
+  prove @open_pleas().has(@open_pleas()[0])
   none
+}
+
+// However a bargain is played, it only ends in a prize if the bribe has been used.
+pub proof fn no_prize_without_the_bribe(talk: Conversation) {
+  claim if talk.encounter.board.takes_bribe
+      and talk.outcome() is some(outcome)
+      and outcome.is_win() {
+    talk.has_bribed()
+  }
+
+  if talk.encounter.board.takes_bribe and not talk.has_bribed() and not talk.couplets.is_empty() {
+    honesty_stays_hopeless(talk, talk.couplets.size - 1)
+  }
 }
 
 // The definition of a line that the visitor may say next.

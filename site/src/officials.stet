@@ -60,7 +60,8 @@ pub fn Official.first_bargain(self) -> Encounter {
 pub fn Official.gifts(self) -> List<Gift> { @script().sounds().map(sound => sound.gift) }
 
 pub fn owner_of(gift: Gift) -> Official {
-  Official.all.first_where(official => official.gifts().has(gift)) else panic("nobody has that gift")
+  Official.all.first_where(official => official.gifts().has(gift))
+    else panic("nobody has that gift")
 }
 
 pub fn Official.next(self) -> Official? { Official.all.get(Int(self) + 1) }

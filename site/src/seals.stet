@@ -1,7 +1,7 @@
 // The officials whose doors have the "Bribed" seal.
 import json { Json }
 
-import ./conversation { Conversation }
+import ./conversation { Conversation, no_prize_without_the_bribe }
 import ./officials { Official }
 
 // The list has no default, so that a save which lacks it counts as damaged.
@@ -39,5 +39,9 @@ pub fn Seals.add(edit self, officials: [Official]) {
 }
 
 pub fn is_earned_by(talk: Conversation) -> Bool {
+  // The seal never lies.
+  claim if result { talk.has_bribed() }
+
+  proof no_prize_without_the_bribe(talk)
   talk.encounter.board.takes_bribe and talk.outcome() is some(outcome) and outcome.is_win()
 }
