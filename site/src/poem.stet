@@ -56,8 +56,6 @@ pub fn compose(script: Script, talk: Conversation) -> List<Line> {
   ]
   for done, couplet in talk.couplets {
     invariant lines.size == lines_through(talk, done)
-    invariant lines[0].says(:official, script.greeting.official)
-      and lines[1].says(:visitor, script.greeting.visitor)
     invariant every at, said in talk.couplets[..done] {
       end = lines_through(talk, at + 1)
       end <= lines.size
@@ -65,15 +63,6 @@ pub fn compose(script: Script, talk: Conversation) -> List<Line> {
         and is_reply_line(script, lines[end - 1], said)
     }
 
-    invariant every at, said in talk.couplets[..done] {
-      if talk.encounter.board.sells(said.plea) {
-        lines[2 + 2 * at].says(:visitor, script.bribery.visitor)
-          and lines[3 + 2 * at].says(:official, script.bribery.official)
-      }
-    }
-
-    prove lines_through(talk, done + 1)
-      == lines.size + if talk.encounter.board.sells(couplet.plea) { 4 } else { 2 }
     if talk.encounter.board.sells(couplet.plea) {
       lines.push(Line { speaker: :visitor, text: script.bribery.visitor })
       lines.push(Line { speaker: :official, text: script.bribery.official })

@@ -43,6 +43,12 @@ pub fn stock_of(talk: Conversation, sound: Sound) -> Stock {
   pleas = talk.encounter.board.pleas.filter(plea => plea.sound == sound)
   evasions = talk.encounter.board.evasions.filter(evasion => evasion.sound == sound)
   position = talk.position()
+
+  // A word that may be said is the visitor's own, or else one to buy.
+  prove every plea: Ending {
+    if plea.sound == sound and talk.allows(plea) { (pleas + evasions).has(plea) }
+  }
+
   Stock {
     sound,
     visitor: tiles(talk, pleas.filter(plea => not evasions.has(plea))),

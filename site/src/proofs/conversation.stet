@@ -16,9 +16,6 @@ proof fn honesty_stays_hopeless(talk: Conversation, count: Int) {
   if count == 0 { return }
   honesty_stays_hopeless(talk, count - 1)
   (before, last) = (talk.couplets[..count - 1], talk.couplets[count - 1])
-  prove not bribed(board, before)
-  prove best_evasion(board, spoken(before), false, last.plea, talk.encounter.breath - count)
-    == last.reply
   prove spoken(talk.couplets[..count]) == spoken(before) + [last.plea.word, last.reply.word]
   prove not has_honest_win(
     board,
