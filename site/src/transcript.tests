@@ -19,7 +19,7 @@ test "playing through the address is like playing directly" (
   moves: [Move; 10],
 ) {
   set_time_limit(120s)
-  encounter = official.first_encounter()
+  encounter = if each(false, true) { official.first_bargain() } else { official.first_encounter() }
   words = encounter.board.pleas + encounter.board.evasions
   var talk = Conversation(encounter), history = List<Conversation>()
   for move in moves {

@@ -31,16 +31,30 @@ table opening_endings(official: Official) -> List<Text> {
   :mayor      => ["curse", "verse"]
 }
 
+table bribing_endings(official: Official) -> List<Text> {
+  :gatekeeper => ["cart", "heart"]
+  :ferrywoman => ["crew", "do"]
+  :innkeeper  => ["tip", "grip"]
+  :clerk      => ["form", "warm"]
+  :judge      => ["big", "wig"]
+  :mayor      => ["campaign", "explain"]
+}
+
 test "at every turn, the spent words are just those that the poem's lines end on" (
   official: Official,
   choices: [u8; 6],
 ) {
   set_time_limit(120s)
   (script, words) = (official.script(), dictionary.all_words())
-  var talk = Conversation(official.first_encounter())
+  encounter = if each(false, true) { official.first_bargain() } else { official.first_encounter() }
+  var talk = Conversation(encounter)
   for choice in choices {
     if talk.outcome() is not none { break }
-    endings = opening_endings(official) + talk.position().spent
+    var endings = opening_endings(official) + talk.position().spent
+    if not talk.pleas().all(plea => encounter.board.pleas.has(plea)) {
+      endings.extend(bribing_endings(official))
+    }
+
     spent = words.filter(word => meaning_of(word, talk, script) == :refused(:spent))
     expect spent.sorted() == endings.sorted()
     open = talk.open_pleas()
