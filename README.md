@@ -37,6 +37,8 @@ Each official covets another's booby prize: the Ferrywoman the goat, the Innkeep
 - A bargain has four to six breaths, exactly as many as the best play needs with the bribe. Against the replies that are really given, nothing wins a prize without it.
 - Each official has a fixed first bargain, and **Deal new words** deals another. Their links begin with /bargain. First deals and rematches have no bribe.
 - Saying the line that wins a prize in any bargain puts a **"Bribed" seal** on that official's door, for good. A booby prize or a link doesn't. With all six, the town's welcome changes.
+- A bargain's verdict leads on to the next official's bargain. If a link ends in a prize that you have, but you lack the seal, it says so and offers the same bargain from the start.
+- Seals are saved twice, apart from the gifts, so that an older version of the page can't drop them. If no copy can be read, the town says so, and the unread text is kept.
 
 ## The rules that it keeps
 
@@ -50,7 +52,7 @@ Each official covets another's booby prize: the Ferrywoman the goat, the Innkeep
 
 ### Proved
 
-These hold for every deal of words and every way of playing.
+These hold for every deal of words, bargains included, and every way of playing. A word that the bribe could buy counts as one that you may say, and best play counts on an unused bribe.
 
 | Rule | Where |
 |-|-|
@@ -62,54 +64,59 @@ These hold for every deal of words and every way of playing.
 | The gift that's given is the one whose name the official ended on. Without one, you're out of breath just when it's all used, and lost for words just when you have breath but nothing that you may say. | conversation.stet |
 | Against your best play, no other safe reply would keep a prize from you for longer than the one that's chosen. Booby prizes don't count. Replies that all outlast your breath count as equal, and a tie goes to the first. | conversation.stet, reply.stet |
 | Every encounter can be won whatever the official replies, and there's no sure win in fewer breaths. | encounter.stet |
-| A first deal or a rematch has only words that its official has lines for, and no more breaths than `most_breath`, which is set to six. | script.stet, officials.stet, rematch.stet |
+| The bribe buys at most one word, which is only the official's. | conversation.stet |
+| However a bargain is played, it only ends in a prize if the bribe has been used. | conversation.stet, honesty.stet |
+| Any deal has only words that its official has lines for, and no more breaths than `most_breath`, which is set to six. A bargain has at least `least_breath`, which is four. First deals and rematches have no bribe. | script.stet, officials.stet, rematch.stet |
 | Following the hints from the start wins any encounter. A hint to take couplets back goes far enough for a sure win, and no further. | advice.stet |
 | Once a hint says that you can't win, no word wins or makes a win possible again. | advice.stet |
 | On the same deal, replaying what was written for the address gives back the same conversation, replies and all. | transcript.stet |
 | Speaking by way of the address adds just that couplet, or nothing if the word can't be said. Taking it back restores the conversation before. | transcript.stet |
-| A poem is its greeting, the prepared lines for each couplet in order, and once it's over, the farewell for the gift that was given or else the dismissal. | poem.stet |
+| A poem is its greeting, the prepared lines for each couplet in order, the bribe's couplet just before a bought word, and once it's over, the farewell for the gift that was given or else the dismissal. | poem.stet |
 | A word is offered, typed or tapped, in just the sounds in which it can be said. | typing.stet, stock.stet |
 | Each sound lists its dealt words under those who may say them, with who spent them, how many evasions are left, and whether its gift is one line away. | stock.stet |
 | Adding a gift to your winnings gives it the new poem, and keeps every other gift and its poem. | winnings.stet |
 | Putting the two saved copies of your winnings together loses no gift. | winnings.stet |
-| No screen keeps a gift except straight after speaking a word. | app.stet |
+| Adding seals keeps all the others. A conversation only counts for a seal if its bribe was used. | seals.stet |
+| No screen keeps a gift or a seal except straight after speaking a word. | app.stet |
 
 The proofs stop in these places:
 
-- They're about calls that return. Replaying an address, however it's been edited, and playing by the hints are also proved to end without a panic, given enough stack and memory. So is dealing a rematch, provided that the first deal can be won. Writing out a poem isn't.
+- They're about calls that return. Replaying an address, however it's been edited, and playing by the hints are also proved to end without a panic, given enough stack and memory. So is dealing a rematch or a bargain, provided that the first deal and the first bargain pass their checks. Writing out a poem isn't.
 - After a gift, a hint could name a word that can't be said. The page turns Hint off then, which is only tested.
-- That a word is only spoken when you type or tap it, and never by opening a link, is only tested.
+- That a word is only spoken when you type or tap it, and never by opening a link, is only tested. So are the need for the coveted gift, which door gets a seal, and putting the seals' two copies together.
 - They take the verse and its stored sounds as given.
 - Apart from the last, they're about the plain functions. None says what a screen passes to them or draws, or what the browser keeps. The compiler does check that no screen changes what's saved except through `satchel.keep`.
 
 ### Checked as it runs
 
-- A deal only becomes an encounter if the proved search finds a win in it. A first deal that failed would panic, and if 500 tries found no rematch, it would repeat the first deal.
+- A deal only becomes an encounter if the proved search finds a win in it. A bargain also has to need at least four breaths, and to have no win without the bribe. A first deal or first bargain that failed would panic, and if 500 tries found no new one, the dealer would repeat the first.
 - No word has a hyphen or a full stop, which the address puts between words. In the verse, such a word doesn't compile.
 
 ### Only tested
 
 On all of the verse:
 
-- Every opening and closing couplet rhymes, and every word is in just those of its official's families that it rhymes with. Both are checked against dictionary.tests, so a new ending has to be added there too.
+- Every opening, bribing and closing couplet rhymes, and every word is in just those of its official's families that it rhymes with. Both are checked against dictionary.tests, so a new ending has to be added there too.
 - Each prepared line ends on the word that drops into it, and no fixed line shares its ending with another line of that official's.
 - Every word can be typed, whatever its capitals and punctuation. Each gift belongs to one official, and the prizes are those that the predicaments name.
 - A link to each gift calls it yours just when your anthology has it, and changes nothing that's saved.
-- The six first deals can be won, and only the Judge and the Mayor bar repeats.
+- The six first deals and the six first bargains can be won, and only the Judge and the Mayor bar repeats.
+- A bargain can be spoken in just when the anthology has its gift.
 
 On samples:
 
-- First deals and rematches, played at random, end as whole poems whose couplets rhyme, with no ending twice.
+- First deals, rematches and bargains, played at random, end as whole poems whose couplets rhyme, with no ending twice.
 - The words that are refused as spent are just those that the poem's lines end on.
-- Rematches find new deals, and a link to one goes on opening the same puzzle with the same replies. Each official's first twenty are recorded, and a few others. Adding, removing or reordering an official's words changes them, as does a change to the dealer.
-- The search and the choice of reply agree with a slow model that plays every conversation out.
+- Rematches and bargains find new deals, and a link to one goes on opening the same puzzle with the same replies. Each official's first twenty of each kind are recorded, and a few others. Adding, removing or reordering an official's words changes them, as does a change to the dealer.
+- The search, the choice of reply and the search for a win without the bribe agree with a slow model that plays every conversation out.
 - Everything on the page: what's drawn, why a word is refused, the officials' moods, the address, saving and copying.
-- A gift and its poem outlast a crash of the browser.
+- A gift, its poem and a seal outlast a crash of the browser. A seal also outlasts damage to either copy, and an older page's saving.
 - The anthology warns just when no saved copy can be read, and the next save destroys none of them.
+- In a narrow window the lesson comes before anything to play with, and in a wide one a meeting doesn't scroll past its end.
 - No control can be pressed before it shows, and a narrow window scrolls to each new line.
 - Whatever Tab can reach shows a ring when it has the focus, and "barred this turn" covers no other text.
 
-Nothing but the writer's ear checks that the dictionary is right, that a line for a word with two sounds uses it in the right sense, or that the lines scan.
+Nothing but the writer's ear checks that the dictionary is right, that a line for a word with two sounds uses it in the right sense, or that the lines scan. The dealer's speed was only measured by hand: in Chromium, the slowest of 1,080 bargains took a fifth of a second, which is no more than a rematch can.
 
 ## The code
 
@@ -117,11 +124,11 @@ It's all in site/src.
 
 | Part | Files |
 |-|-|
-| The rules and the search | sounds, board, foresight, reply, encounter, conversation, advice |
+| The rules and the search | sounds, board, foresight, reply, honesty, encounter, conversation, advice |
 | The writing | verse/, script, officials, poem |
-| Other plain functions | rematch, typing, transcript, stock, mood, winnings |
+| Other plain functions | rematch, typing, transcript, stock, mood, winnings, seals |
 | Lemmas for the longer proofs | proofs/ |
 | The screens, and what's saved | app, town, meeting, anthology, satchel |
-| Their parts | stage, rhyme_book, manuscript, composer, controls, verdict, art/ |
+| Their parts | stage, rhyme_book, manuscript, composer, bribe, controls, verdict, art/ |
 
 It uses Stet's look, icons, toasts and tooltips, and leaves out two parts that might have fitted. The words in play are a game board, with nothing to sort, filter or select, so they aren't an extra/data_table. The field isn't a combobox, since every word is already on show and a list would only repeat them.
