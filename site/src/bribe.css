@@ -12,3 +12,4 @@
 
 /* Two lines are no taller than the gift, so the words below don't move when the bribe is used. */
 p { margin: 0; line-height: 1.15rem }
+a { display: inline-block } /* Split over two lines, its focus ring would be hard to follow. */
