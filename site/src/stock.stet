@@ -43,12 +43,6 @@ pub fn stock_of(talk: Conversation, sound: Sound) -> Stock {
   pleas = talk.encounter.board.pleas.filter(plea => plea.sound == sound)
   evasions = talk.encounter.board.evasions.filter(evasion => evasion.sound == sound)
   position = talk.position()
-
-  // A word that may be said is the visitor's own, or else one to buy.
-  prove every plea: Ending {
-    if plea.sound == sound and talk.allows(plea) { (pleas + evasions).has(plea) }
-  }
-
   Stock {
     sound,
     visitor: tiles(talk, pleas.filter(plea => not evasions.has(plea))),
@@ -56,7 +50,8 @@ pub fn stock_of(talk: Conversation, sound: Sound) -> Stock {
     official: tiles(talk, evasions.filter(evasion => not pleas.has(evasion))),
     evasions_left: evasions.count(evasion => not position.spent.has(evasion.word)),
     is_barred: position.barred == sound and talk.outcome() is none,
-    is_exposed: (pleas + evasions).any(plea => can_say(talk, plea) and would_corner(talk, plea)),
+    is_exposed: talk.open_pleas()
+      .any(plea => plea.sound == sound and can_say(talk, plea) and would_corner(talk, plea)),
   }
 }
 
