@@ -83,7 +83,7 @@ The proofs stop in these places:
 
 - They're about calls that return. Replaying an address, however it's been edited, and playing by the hints are also proved to end without a panic, given enough stack and memory. So is dealing a rematch or a bargain, provided that the first deal and the first bargain pass their checks. Writing out a poem isn't.
 - After a gift, a hint could name a word that can't be said. The page turns Hint off then, which is only tested.
-- That a word is only spoken when you type or tap it, and never by opening a link, is only tested. So are the need for the coveted gift, which door gets a seal, and putting the seals' two copies together.
+- That a word is only spoken when you type or tap it, and never by opening a link, is only tested. So are the need for the coveted gift, that a bargain's prize does seal the right door, and putting the seals' two copies together.
 - They take the verse and its stored sounds as given.
 - Apart from the last, they're about the plain functions. None says what a screen passes to them or draws, or what the browser keeps. The compiler does check that no screen changes what's saved except through `satchel.keep`.
 
