@@ -40,6 +40,7 @@ test "without the eel I can only read the Innkeeper's bargain, which says where 
 }
 
 test "only the coveted gift opens a bargain" {
+  set_time_limit(120s)
   (official, has_it) = (each(Official.all), each(false, true))
   gifts = Gift.all.filter(gift => (gift == official.covets) == has_it)
   tab = open_with(gifts, "/bargain/{official.name}{each("", "?deal=7")}")

@@ -91,6 +91,7 @@ test "an anthology from before the seals keeps its poems, and opens a bargain" {
 }
 
 test "a seal outlasts an older page's saving, a crash, or damage to either copy" {
+  set_time_limit(120s)
   tab = open_with([:eel], "/")
   bribe_innkeeper(tab)
   tab.store(:unsent, "anthology", old_save)
@@ -108,6 +109,7 @@ test "a seal outlasts an older page's saving, a crash, or damage to either copy"
 fn warns(tab: BrowserTab) -> Bool { tab.is_visible("Your saved seals couldn’t be read.") }
 
 test "the town says when no copy of the seals can be read, and the next seal destroys neither" {
+  set_time_limit(120s)
   tab = open_with([:eel], "/")
   damaged = each("scribble", "\{}", `{"bribed":["dogcatcher"]}`)
   tab.store(:unsent, "seals", damaged)

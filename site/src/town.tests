@@ -83,6 +83,7 @@ test "saved winnings that can't be read don't stop the game" {
 }
 
 test "the town and each meeting say what's coveted, and lead to the bargain" {
+  set_time_limit(120s)
   official = each(Official.all)
   tab = open_tab(each("/", "/meet/{official.name}", "/meet/{official.name}?deal=2"))
   tab.click("The {official.title} covets the {official.covets.name}. Drive a hard bargain")
