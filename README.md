@@ -20,9 +20,11 @@ Type one of your words, or tap it. It drops into a line of verse, and the offici
 
 - Each sound has a **last resort**, which the official says when nothing else rhymes. A gold one, such as KEY, wins. Any other ends the conversation with a booby prize, such as a goat. You can't say a last resort yourself.
 - Each couplet costs a **breath**, and you have exactly as many as the best play needs. You also lose if you have no word left that you may say. A word that's refused costs nothing. The opening couplet costs no breath, but its endings are spent.
+- A deal needn't use every word of an official's verse. One that sits out is refused as **not dealt this time**, and a bribe can't buy it.
 - A word marked ⇅, such as BOW, has **two sounds**. Saying it either way spends both.
 - The Judge and the Mayor won't hear the same sound in two couplets running.
 - **Hint** and **Take it back** are free, and you can meet the officials in any order. **Deal new words** makes a new puzzle from the same official's verse.
+- The Gatekeeper's verse has a **second edition**, which adds TREE, BEE, SEA, BOAT and VOTE to his twelve words. His new rematches and bargains draw on all seventeen, and their links have `edition=second`. A link without that is dealt from the twelve, as it always was, and his first deal and first bargain keep their words.
 - The **anthology** keeps each of the 16 gifts in your browser, with the latest poem that got it. A conversation is kept in the page's address, so you can reload it or send it to a friend.
 - **Opening a link** never changes your anthology. If a conversation ends in a gift that your anthology lacks, the verdict names it, says that it isn't yours yet, and offers the same deal from the start. Saying the last line yourself earns the gift, however the earlier lines got there. A copied poem is in its speaker's voice, title and all, whoever copies it.
 - The anthology is saved twice, and either copy is enough. If something is saved but **no copy can be read**, the anthology says so until another gift is saved. You can still play, and the unread text is kept in the browser's storage, under keys with ".unread" in them.
