@@ -131,6 +131,17 @@ test "a barred sound can't be bought" {
   expect tab.is_visible("Lost for words") and words_in(tab, ".breath") == "1 breath left"
 }
 
+test "a word that wasn't dealt can't be bought" {
+  tab = open_with([:cows], "/bargain/gatekeeper")
+  for word in ["THROAT"] {
+    expect complaint(tab, word)
+      == "{word} wasn’t dealt this time. Choose one of your own words, or a shared one."
+  }
+
+  expect words_in(tab, ".breath") == "4 breaths left" and holds_bribe(tab)
+  expect poem_endings(tab) == "late gate"
+}
+
 test "I choose the sound of a word that I buy" {
   tab = open_with([:eel], "/bargain/innkeeper")
   enter(tab, "lead")

@@ -38,6 +38,24 @@ test "a word that can't be said is explained, and adds no line" {
   expect words_in(tab, ".complaint") == ""
 }
 
+test "a word that sits out is refused as not dealt, and every other refusal is as it was" {
+  choose = "Choose one of your own words, or a shared one."
+  (official, word, complaint) = each(
+    ("gatekeeper", "FLEA", "FLEA wasn’t dealt this time. {choose}"),
+    ("gatekeeper", "ORANGE", "You have no line for ORANGE. {choose}"),
+    ("gatekeeper", "MOAT", "Only the Gatekeeper has a line for MOAT."),
+    ("gatekeeper", "KEY", "It’s no good your saying KEY. It has to come from the Gatekeeper."),
+    ("gatekeeper", "GATE", "GATE is spent. Nobody may end on the same word twice."),
+    ("ferrywoman", "DYED", "DYED wasn’t dealt this time. {choose}"),
+    ("ferrywoman", "TREE", "You have no line for TREE. {choose}"),
+  )
+  tab = open_tab("/meet/{official}")
+  opening = poem_endings(tab)
+  enter(tab, word)
+  expect words_in(tab, ".complaint") == complaint
+  expect words_in(tab, ".breath") == "4 breaths left" and poem_endings(tab) == opening
+}
+
 test "a word with two sounds waits for the player to choose one" {
   tab = open_tab("/meet/clerk")
   enter(tab, "bow")

@@ -6,7 +6,7 @@ import ./poem
 import ./script { Script }
 import ./sounds { Ending }
 
-pub type Refusal = spent | barred | officials_only | bribe_used | last_resort | unknown
+pub type Refusal = spent | barred | officials_only | bribe_used | last_resort | not_dealt | unknown
 
 // A word that can be said has one ending for each way of saying it.
 pub type Meaning = nothing | sayable(List<Ending>) | refused(Refusal)
@@ -47,7 +47,7 @@ fn refusal_of(word: Str, talk: Conversation, script: Script) -> Refusal {
   }
 
   if script.sounds().any(sound => sound.gift.name == word) { return :last_resort }
-  :unknown
+  if script.words().has(word) { :not_dealt } else { :unknown }
 }
 
 pub fn explain(refusal: Refusal, word: Str, title: Str) -> Text {
@@ -58,6 +58,7 @@ pub fn explain(refusal: Refusal, word: Str, title: Str) -> Text {
     :officials_only => "Only the {title} has a line for {shouted}."
     :bribe_used => "Your bribe is used, so only the {title} has a line for {shouted}."
     :last_resort => "It’s no good your saying {shouted}. It has to come from the {title}."
+    :not_dealt => "{shouted} wasn’t dealt this time. Choose one of your own words, or a shared one."
     :unknown => "You have no line for {shouted}. Choose one of your own words, or a shared one."
   }
 }

@@ -61,3 +61,24 @@ test "at every turn, the spent words are just those that the poem's lines end on
     expect talk.speak(open[Int(choice) % open.size])
   }
 }
+
+test "at every turn, the words refused as not dealt are just the verse's that the deal leaves out" (
+  official: Official,
+  choices: [u8; 6],
+) {
+  set_time_limit(120s)
+  (script, is_bargain) = (official.script(), each(false, true))
+  deal = if is_bargain { script.first_bargain } else { script.first_deal }
+  dealt = deal.visitor + deal.shared + deal.official
+  written = script.families.flat_map(family => family.rhymes.map(rhyme => rhyme.word))
+  words = dictionary.all_words()
+  left_out = words.filter(word => written.has(word) and not dealt.has(word))
+  var talk =
+    Conversation(if is_bargain { official.first_bargain() } else { official.first_encounter() })
+  for choice in choices {
+    if talk.outcome() is not none { break }
+    expect words.filter(word => meaning_of(word, talk, script) == :refused(:not_dealt)) == left_out
+    open = talk.open_pleas()
+    expect talk.speak(open[Int(choice) % open.size])
+  }
+}
