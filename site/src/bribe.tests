@@ -133,7 +133,7 @@ test "a barred sound can't be bought" {
 
 test "a word that wasn't dealt can't be bought" {
   tab = open_with([:cows], "/bargain/gatekeeper")
-  for word in ["THROAT"] {
+  for word in ["SEA", "THROAT"] {
     expect complaint(tab, word)
       == "{word} wasn’t dealt this time. Choose one of your own words, or a shared one."
   }

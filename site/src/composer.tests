@@ -38,6 +38,19 @@ test "a word that can't be said is explained, and adds no line" {
   expect words_in(tab, ".complaint") == ""
 }
 
+test "the Gatekeeper's first deal has none of his new words, and typing them costs nothing" {
+  tab = open_tab("/meet/gatekeeper")
+  for (typed, word) in [("TREE", "TREE"), ("boat!", "BOAT"), ("FLEA", "FLEA")] {
+    enter(tab, typed)
+    expect words_in(tab, ".complaint")
+      == "{word} wasn’t dealt this time. Choose one of your own words, or a shared one."
+  }
+
+  expect words_in(tab, ".breath") == "4 breaths left"
+  enter(tab, "TEA QUAY KNEE THREE")
+  expect words_in(tab, ".announcement p") == "You have won the key to the town."
+}
+
 test "a word that sits out is refused as not dealt, and every other refusal is as it was" {
   choose = "Choose one of your own words, or a shared one."
   (official, word, complaint) = each(

@@ -28,11 +28,11 @@ const rows: List<(Text, Text)> = [
   ("eɪt", "gate late"),
   ("əʊ", "ago bow crow dough no row slow sow toe"),
   ("əʊs", "close dose gross morose verbose"),
-  ("əʊt", "coat goat moat note throat"),
+  ("əʊt", "boat coat goat moat note throat vote"),
   ("əʊz", "bows close froze nose prose rows sows suppose toes"),
   ("ɜːd", "bird heard"),
   ("ɜːs", "curse verse"),
-  ("iː", "brie decree fee flea key knee quay tea three"),
+  ("iː", "bee brie decree fee flea key knee quay sea tea three tree"),
   ("iːd", "agreed lead need plead read steed swede tweed"),
   ("iːk", "squeak week"),
   ("iːl", "deal eel keel meal wheel"),

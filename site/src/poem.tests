@@ -131,3 +131,46 @@ test "however it's played, a numbered bargain ends as rhyming couplets with no e
   set_time_limit(120s)
   expect_a_whole_poem(official, rematch.numbered(official, number, is_bargain: true), choices)
 }
+
+test "the Gatekeeper's new words have the lines that were written for them" {
+  (word, mine, his) = each(
+    (
+      ending("tree", :ee),
+      "I have spent the last couple of nights in a tree.",
+      "There’s a room with a view at the top of that tree.",
+    ),
+    (
+      ending("bee", :ee),
+      "Let me in! I am being pursued by a bee!",
+      "I can’t get at the lock. It’s been let to a bee.",
+    ),
+    (
+      ending("sea", :ee),
+      "I have crossed seven deserts and most of a sea.",
+      "It’s the locksmith you want, and he’s gone off to sea.",
+    ),
+    (
+      ending("boat", :oat),
+      "I can hardly go home. I have just burned my boat.",
+      "We were open at noon. You have quite missed the boat.",
+    ),
+    (
+      ending("vote", :oat),
+      "Let me in, and for Mayor you can count on my vote.",
+      "I would love to, but first it must go to a vote.",
+    ),
+  )
+  script = Official.gatekeeper.script()
+  expect plea_line(script, word).text == mine
+  expect reply_line(script, Couplet { plea: word, reply: word }).text == his
+}
+
+test "however it's played, a second edition's deal ends as rhyming couplets with no ending twice" (
+  number: Int,
+  is_bargain: Bool,
+  choices: [u8; 6],
+) {
+  set_time_limit(120s)
+  dealt = rematch.numbered(:gatekeeper, number, is_bargain: is_bargain, edition: :second)
+  expect_a_whole_poem(:gatekeeper, dealt, choices)
+}

@@ -5,7 +5,7 @@ import random
 import ./conversation { Conversation }
 import ./encounter { Encounter }
 import ./officials { Official, least_breath, most_breath }
-import ./script { Deal, Script }
+import ./script { Deal, Edition, Script }
 
 // These keep the page from stalling while it searches. After its fussy tries, the dealer settles
 // for an obvious deal, and after all of them, for the official's first one.
@@ -13,8 +13,13 @@ const most_words = 16
 const fussy_tries = 30
 const most_tries = 500
 
-// The same number always gives the same encounter, so a rematch can be reloaded or shared.
-pub fn numbered(official: Official, number: Int, is_bargain: Bool = false) -> Encounter {
+// A number and an edition always give the same encounter, so a rematch can be reloaded or shared.
+pub fn numbered(
+  official: Official,
+  number: Int,
+  is_bargain: Bool = false,
+  edition: Edition = :first,
+) -> Encounter {
   claim official.script().fits(result.board) and result.breath <= most_breath
   claim result.board.takes_bribe == is_bargain
   claim if is_bargain { least_breath <= result.breath }
@@ -25,7 +30,7 @@ pub fn numbered(official: Official, number: Int, is_bargain: Bool = false) -> En
   var fallback: Encounter? = none
   for tries in 0..most_tries {
     if tries >= fussy_tries and fallback is not none { break }
-    encounter = propose(official.script(), is_bargain, edit rng) else continue
+    encounter = propose(official.script(), edition, is_bargain, edit rng) else continue
     if not is_obvious(encounter) { return encounter }
     fallback = encounter
   }
@@ -33,7 +38,7 @@ pub fn numbered(official: Official, number: Int, is_bargain: Bool = false) -> En
   fallback else if is_bargain { official.first_bargain() } else { official.first_encounter() }
 }
 
-fn propose(script: Script, is_bargain: Bool, edit rng: random.Rng) -> Encounter? {
+fn propose(script: Script, edition: Edition, is_bargain: Bool, edit rng: random.Rng) -> Encounter? {
   claim if result is some(made) {
     script.fits(made.board)
       and made.board.takes_bribe == is_bargain
@@ -41,9 +46,9 @@ fn propose(script: Script, is_bargain: Bool, edit rng: random.Rng) -> Encounter?
   }
 
   deal = if is_bargain {
-    shuffled_bargain(script, edit rng)
+    shuffled_bargain(script, edition, edit rng)
   } else {
-    shuffled_deal(script, edit rng)
+    shuffled_deal(script, edition, edit rng)
   }
 
   board = script.board(deal, takes_bribe: is_bargain)
@@ -53,9 +58,12 @@ fn propose(script: Script, is_bargain: Bool, edit rng: random.Rng) -> Encounter?
   if encounter.breath >= least_breath { encounter } else { none }
 }
 
-fn shuffled_deal(script: Script, edit rng: random.Rng) -> Deal {
+// A later edition makes deals more varied, but no larger. With sixteen of the Gatekeeper's words,
+// which have only two sounds, the search is ten times as long as with twelve.
+fn shuffled_deal(script: Script, edition: Edition, edit rng: random.Rng) -> Deal {
+  size = min(script.words_in(:first).size, most_words)
   var deal = Deal {}
-  for word in rng.sample(script.words(), most_words) {
+  for word in rng.sample(script.words_in(edition), size) {
     match rng.below(8) {
       0..=2 => deal.visitor.push(word)
       3..=5 => deal.shared.push(word)
@@ -67,12 +75,14 @@ fn shuffled_deal(script: Script, edit rng: random.Rng) -> Deal {
 }
 
 // A bribe makes the search much longer, so a bargain has only eleven words. Most are the rhymes of
-// one prize, or the official would seldom last four breaths.
-fn shuffled_bargain(script: Script, edit rng: random.Rng) -> Deal {
-  var words = script.words()
-  rng.shuffle(edit words)
+// one prize, or the official would seldom last four breaths. No more than eight are, which leaves
+// room to guard the other gifts.
+fn shuffled_bargain(script: Script, edition: Edition, edit rng: random.Rng) -> Deal {
+  var stock = script.words_in(edition)
+  rng.shuffle(edit stock)
   prize = rng.choice(script.sounds().filter(sound => sound.gift.is_prize))
-  words.sort_by(word => script.endings([word]).all(ending => ending.sound != prize))
+  rhymes = stock.filter(word => script.endings([word]).any(ending => ending.sound == prize))
+  var words = rhymes[..min(rhymes.size, 8)] + stock.filter(word => not rhymes.has(word))
   words.truncate(11)
   rng.shuffle(edit words)
 

@@ -20,10 +20,10 @@ fn replies(encounter: Encounter) -> Text {
   spelled(talk.couplets.map(couplet => couplet.reply))
 }
 
-fn fingerprint(official: Official, is_bargain: Bool = false) -> Text {
+fn fingerprint(official: Official, is_bargain: Bool = false, edition: Edition = :first) -> Text {
   var played = ""
   for number in 1..=20 {
-    encounter = numbered(official, number, is_bargain: is_bargain)
+    encounter = numbered(official, number, is_bargain: is_bargain, edition: edition)
     played.add("{layout(encounter)} / {replies(encounter)}\n")
   }
 
@@ -48,7 +48,7 @@ test "any number deals the same rematch each time" {
 }
 
 // People have links to these. If this test or the next fails, their links open another puzzle or
-// another poem, so don't just paste in the new answers. Adding a word to a family does that too.
+// another poem, so don't just paste in the new answers. A word that's added needs a new edition.
 test "a number deals the rematch that it always has" {
   (number, dealt) = each(
     (1, "moat quay throat coat knee tea note three decree / moat quay throat fee flea brie / 4"),
@@ -118,4 +118,38 @@ test "each official's first twenty bargains have the words and replies that they
     (Official.mayor, "c6609c9e449c"),
   )
   expect fingerprint(official, is_bargain: true) == recorded
+}
+
+test "the Gatekeeper's second edition deals new puzzles of twelve words, or eleven in a bargain" (
+  number: Int,
+) {
+  set_time_limit(120s)
+  is_bargain = each(false, true)
+  dealt = numbered(:gatekeeper, number, is_bargain: is_bargain, edition: :second)
+  words = Set.of((dealt.board.pleas + dealt.board.evasions).map(ending => ending.word))
+  expect words.size == if is_bargain { 11 } else { 12 }
+  expect dealt != Official.gatekeeper.first_bargain() and 4 <= dealt.breath <= 6
+  expect hints_win_a_prize(dealt)
+  if is_bargain { expect_no_honest_win(Conversation(dealt)) }
+}
+
+test "each of the Gatekeeper's seventeen words can be mine, shared or only his" {
+  set_time_limit(120s)
+  is_bargain = each(false, true)
+  var seen = Set<(Text, Bool, Bool)>()
+  for number in 1..=60 {
+    board = numbered(:gatekeeper, number, is_bargain: is_bargain, edition: :second).board
+    for ending in board.pleas + board.evasions {
+      seen.add((ending.word, board.pleas.has(ending), board.evasions.has(ending)))
+    }
+  }
+
+  expect seen.size == 17 * 3
+}
+
+// People will have links to these as well.
+test "the second edition's first twenty of each kind have the words and replies that they always had" {
+  set_time_limit(120s)
+  (is_bargain, recorded) = each((false, "ac235f816be1"), (true, "98b4e617668c"))
+  expect fingerprint(:gatekeeper, is_bargain: is_bargain, edition: :second) == recorded
 }

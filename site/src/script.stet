@@ -5,8 +5,12 @@ import ./sounds { Ending, Sound, Word }
 // A line of verse, with a gap for its last word.
 pub type Prepared = Text where it.has('_')
 
+// One more word changes what every number deals, and people have links to those deals. So new words
+// come in a new edition of the verse, and a link is dealt from the edition that it names.
+pub type Edition = first | second
+
 // A word has a line for each side, since it can be dealt to either.
-pub data Rhyme { word: Word, plea: Prepared, evasion: Prepared }
+pub data Rhyme { word: Word, plea: Prepared, evasion: Prepared, since: Edition = :first }
 
 // A fixed couplet, which opens or closes a poem, or hands over a bribe.
 pub data Exchange { visitor: Text, official: Text }
@@ -80,15 +84,30 @@ pub fn Script.endings(self, words: [Text]) -> List<Ending> {
   endings
 }
 
-pub fn Script.words(self) -> List<Text> {
+pub fn Script.words(self) -> List<Text> { @words_in(@latest_edition()) }
+
+pub fn Script.words_in(self, edition: Edition) -> List<Text> {
   var words = List<Text>()
   for family in @families {
     for rhyme in family.rhymes {
-      if not words.has(rhyme.word) { words.push(rhyme.word) }
+      if rhyme.is_in(edition) and not words.has(rhyme.word) { words.push(rhyme.word) }
     }
   }
 
   words
+}
+
+fn Rhyme.is_in(self, edition: Edition) -> Bool { Int(@since) <= Int(edition) }
+
+pub fn Script.latest_edition(self) -> Edition {
+  var latest = Edition.first
+  for family in @families {
+    for rhyme in family.rhymes {
+      if not rhyme.is_in(latest) { latest = rhyme.since }
+    }
+  }
+
+  latest
 }
 
 pub fn Script.sounds(self) -> List<Sound> { @families.map(family => family.sound) }

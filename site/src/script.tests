@@ -22,3 +22,15 @@ test "no family lists a word twice" {
     expect Set.of(family.rhymes.map(rhyme => rhyme.word)).size == family.rhymes.size
   }
 }
+
+test "the second edition adds five words to the Gatekeeper's twelve, and none to anyone else's" {
+  official = each(Official.all)
+  script = official.script()
+  added = script.words().filter(word => not script.words_in(:first).has(word))
+  if official == :gatekeeper {
+    expect added == ["tree", "bee", "sea", "boat", "vote"] and script.words().size == 17
+    expect script.latest_edition() == :second
+  } else {
+    expect added == [] and script.latest_edition() == :first
+  }
+}

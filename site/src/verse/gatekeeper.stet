@@ -74,6 +74,24 @@ const like_key = Family {
       plea: "I’m a sort of a duke! Open up, by _!",
       evasion: "All the hinges are resting, by royal _.",
     },
+    Rhyme {
+      word: "tree",
+      plea: "I have spent the last couple of nights in a _.",
+      evasion: "There’s a room with a view at the top of that _.",
+      since: :second,
+    },
+    Rhyme {
+      word: "bee",
+      plea: "Let me in! I am being pursued by a _!",
+      evasion: "I can’t get at the lock. It’s been let to a _.",
+      since: :second,
+    },
+    Rhyme {
+      word: "sea",
+      plea: "I have crossed seven deserts and most of a _.",
+      evasion: "It’s the locksmith you want, and he’s gone off to _.",
+      since: :second,
+    },
   ],
   surrender: "Oh, there must be another… no… Blast! Here’s the _.",
   farewell: Exchange {
@@ -104,6 +122,18 @@ const like_goat = Family {
       word: "throat",
       plea: "I have stood here so long I’ve a frog in my _.",
       evasion: "I would shout for the porter, but oh, my poor _!",
+    },
+    Rhyme {
+      word: "boat",
+      plea: "I can hardly go home. I have just burned my _.",
+      evasion: "We were open at noon. You have quite missed the _.",
+      since: :second,
+    },
+    Rhyme {
+      word: "vote",
+      plea: "Let me in, and for Mayor you can count on my _.",
+      evasion: "I would love to, but first it must go to a _.",
+      since: :second,
     },
   ],
   surrender: "You have beaten me, stranger. Here. Take it. My _.",
