@@ -13,6 +13,7 @@ import ./poem
 import ./rematch
 import ./rhyme_book { RhymeBook }
 import ./satchel
+import ./script { Edition }
 import ./seals
 import ./sounds { Ending }
 import ./stage { Stage }
@@ -22,21 +23,28 @@ import ./winnings { Keepsake }
 
 const rematch_count = 99_999
 
-view Meeting(official: Official, deal: Int?, edit said: Text = "") at "/meet/{official}" in Frame {
-  <Audience official={official} deal={deal} is_bargain={false} said={edit @said}/>
+// A link that names no edition is dealt from the first, as it was before there were others.
+view Meeting(
+  official: Official,
+  deal: Int?,
+  edition: Edition = :first,
+  edit said: Text = "",
+) at "/meet/{official}" in Frame {
+  <Audience official={official} deal={deal} edition={edition} is_bargain={false} said={edit @said}/>
 }
 
 view Bargain(
   official: Official,
   deal: Int?,
+  edition: Edition = :first,
   edit said: Text = "",
 ) at "/bargain/{official}" in Frame {
-  <Audience official={official} deal={deal} is_bargain={true} said={edit @said}/>
+  <Audience official={official} deal={deal} edition={edition} is_bargain={true} said={edit @said}/>
 }
 
-view Audience(official: Official, deal: Int?, is_bargain: Bool, edit said: Text) {
+view Audience(official: Official, deal: Int?, edition: Edition, is_bargain: Bool, edit said: Text) {
   live encounter = if deal is some(number) {
-    rematch.numbered(official, number, is_bargain: is_bargain)
+    rematch.numbered(official, number, is_bargain: is_bargain, edition: edition)
   } else if is_bargain {
     official.first_bargain()
   } else {
@@ -135,10 +143,12 @@ view Lesson(official: Official, is_bargain: Bool, is_rematch: Bool) {
 view Deals(official: Official, is_bargain: Bool, is_rematch: Bool) {
   fn deal_again() {
     number = 1 + Random.below(rematch_count)
-    if is_bargain {
-      router.push("/bargain/{official.name}?deal={number}")
-    } else {
-      router.push("/meet/{official.name}?deal={number}")
+    edition = official.script().latest_edition()
+    match (is_bargain, edition) {
+      (true, :first) => router.push("/bargain/{official.name}?deal={number}")
+      (true, _) => router.push("/bargain/{official.name}?deal={number}&edition={edition.name}")
+      (false, :first) => router.push("/meet/{official.name}?deal={number}")
+      (false, _) => router.push("/meet/{official.name}?deal={number}&edition={edition.name}")
     }
 
     focus_field()

@@ -1,6 +1,7 @@
-import test_tabs { css, open_tab }
+import test_tabs { BrowserTab, css, open_tab }
 
-import ./playing { enter, poem_endings, words_in }
+import ./dictionary { do_rhyme }
+import ./playing { enter, open_with, poem_endings, words_in }
 
 with test_tabs
 
@@ -85,6 +86,80 @@ test "an old link to a rematch opens the poem that it always has" {
     == "curse verse sows browse froze suppose spouse grouse bows rows verbose morose nose prose "
       + "time rhyme"
   expect tab.has_text(css(".eyebrow"), "Rematch 31415") and tab.is_visible("Cornered!")
+}
+
+test "an old link to the Gatekeeper's keeps its words and its poem, and can be played on" {
+  (kind, dealt, endings) = each(
+    (
+      "meet",
+      "knee tea three decree quay fee flea brie coat note moat throat",
+      "late gate knee quay tea fee",
+    ),
+    (
+      "bargain",
+      "three flea quay knee fee brie tea decree note coat throat",
+      "late gate knee fee cart heart tea brie",
+    ),
+  )
+  tab = open_with([:cows], "/{kind}/gatekeeper?deal=1&said=knee.ee")
+  enter(tab, "tea")
+  tab.reload()
+  expect words_in(tab, ".tile :is(b, del)") == dealt and poem_endings(tab) == endings
+  expect not tab.address().contains("edition")
+}
+
+test "only the Gatekeeper's new links name an edition" {
+  (official, kind) = (each(Official.all), each("meet", "bargain"))
+  tab = open_with([official.covets], "/{kind}/{official.name}?deal=1")
+  tab.click("Deal new words")
+  expect tab.address().starts_with("/{kind}/{official.name}?deal=")
+  expect tab.address().cut('&').1 == if official == :gatekeeper { "edition=second" } else { none }
+}
+
+// Says whatever the hints name until the conversation ends, and counts the words that were bought.
+fn follow_hints(tab: BrowserTab) -> Int {
+  var bought = 0
+  while tab.is_visible("Your ending") {
+    tab.click("Hint")
+    hint = words_in(tab, ".hint").strip_prefix("Your muse whispers: try ") else panic("no word")
+    if hint.contains("bought") { bought += 1 }
+    enter(tab, hint.cut(',').0)
+  }
+
+  bought
+}
+
+test "thirty new deals at the Gatekeeper's bring up each new word, and the hints win them all" {
+  set_time_limit(120s)
+  (kind, price) = each(("meet", 0), ("bargain", 1))
+  tab = open_with([:cows], "/{kind}/gatekeeper")
+  var deals = Set<List<Text>>()
+  for _ in 0..30 {
+    tab.click("Deal new words")
+    deals.add(tab.texts(css(".tile b")).sorted())
+    expect 4 <= tab.count(css(".puff")) <= 6
+    expect follow_hints(tab) == price
+    expect tab.has_text(css(".announcement"), "You have won the key to the town.")
+  }
+
+  expect deals.size > 1
+  for word in ["tree", "bee", "sea", "boat", "vote"] { expect deals.any(deal => deal.has(word)) }
+}
+
+test "a new word is said, answered and spent like any other, and a reload or a link keeps it" {
+  tab = open_tab("/meet/gatekeeper")
+  while not tab.is_visible("Say bee, to rhyme with key") { tab.click("Deal new words") }
+  enter(tab, "BEE")
+  expect tab.texts(css(".verses .verse"))[2] == "Let me in! I am being pursued by a bee!"
+  expect do_rhyme(tab.texts(css(".verses b"))[3], "key")
+  enter(tab, "BEE")
+  expect words_in(tab, ".complaint") == "BEE is spent. Nobody may end on the same word twice."
+
+  (dealt, verses) = (words_in(tab, ".tile"), words_in(tab, ".verses .verse"))
+  tab.reload()
+  for other in [tab, open_tab(tab.address(), browser: "friend")] {
+    expect words_in(other, ".tile") == dealt and words_in(other, ".verses .verse") == verses
+  }
 }
 
 test "an address whose deal isn't a number opens the first deal" {
