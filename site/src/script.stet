@@ -38,6 +38,12 @@ pub spec fn Script.has_lines_for(self, ending: Ending) -> Bool {
   }
 }
 
+pub spec fn Script.has_word(self, word: Str) -> Bool {
+  any family in @families {
+    any rhyme in family.rhymes { rhyme.word == word }
+  }
+}
+
 // Whether a board is played by this official's rules, and has only words from their verse.
 pub spec fn Script.fits(self, board: Board) -> Bool {
   board.bars_repeats == @bars_repeats
@@ -84,9 +90,20 @@ pub fn Script.endings(self, words: [Text]) -> List<Ending> {
   endings
 }
 
-pub fn Script.words(self) -> List<Text> { @words_in(@latest_edition()) }
+pub fn Script.words(self) -> List<Text> {
+  claim every word: Text { result.has(word) == @has_word(word) }
+
+  @words_in(@latest_edition())
+}
 
 pub fn Script.words_in(self, edition: Edition) -> List<Text> {
+  // An edition has its own words and the earlier ones, and none that came later.
+  claim every word: Text {
+    result.has(word) == any family in @families {
+      any rhyme in family.rhymes { rhyme.word == word and Int(rhyme.since) <= Int(edition) }
+    }
+  }
+
   var words = List<Text>()
   for family in @families {
     for rhyme in family.rhymes {
@@ -100,6 +117,10 @@ pub fn Script.words_in(self, edition: Edition) -> List<Text> {
 fn Rhyme.is_in(self, edition: Edition) -> Bool { Int(@since) <= Int(edition) }
 
 pub fn Script.latest_edition(self) -> Edition {
+  claim every family in @families {
+    every rhyme in family.rhymes { rhyme.is_in(result) }
+  }
+
   var latest = Edition.first
   for family in @families {
     for rhyme in family.rhymes {

@@ -32,6 +32,16 @@ pub fn meaning_of(word: Str, talk: Conversation, script: Script) -> Meaning {
 
   claim if result is :sayable(offered) { not offered.is_empty() }
 
+  // Only a word of the verse that nobody holds is called not dealt, and none is called unknown.
+  claim if result is :refused(:not_dealt) {
+    script.has_word(word)
+      and every held in talk.encounter.board.pleas + talk.encounter.board.evasions {
+        held.word != word
+      }
+  }
+
+  claim if result is :refused(:unknown) { not script.has_word(word) }
+
   if word.is_empty() { return :nothing }
   ways = talk.open_pleas().filter(plea => plea.word == word)
   if ways.is_empty() { :refused(refusal_of(word, talk, script)) } else { :sayable(ways) }
