@@ -24,7 +24,7 @@ Type one of your words, or tap it. It drops into a line of verse, and the offici
 - A word marked ⇅, such as BOW, has **two sounds**. Saying it either way spends both.
 - The Judge and the Mayor won't hear the same sound in two couplets running.
 - **Hint** and **Take it back** are free, and you can meet the officials in any order. **Deal new words** makes a new puzzle from the same official's verse.
-- The Gatekeeper's verse has a **second edition**, which adds TREE, BEE, SEA, BOAT and VOTE to his twelve words. His new rematches and bargains draw on all seventeen, and their links have `edition=second`. A link without that is dealt from the twelve, as it always was, and his first deal and first bargain keep their words.
+- The Gatekeeper's verse has a **second edition**, which adds TREE, BEE, SEA, BOAT and VOTE to his twelve words. A new rematch draws twelve of the seventeen and a new bargain eleven, and their links have `edition=second`. A link without that is dealt from the original twelve, as it always was, and his first deal and first bargain keep their words.
 - The **anthology** keeps each of the 16 gifts in your browser, with the latest poem that got it. A conversation is kept in the page's address, so you can reload it or send it to a friend.
 - **Opening a link** never changes your anthology. If a conversation ends in a gift that your anthology lacks, the verdict names it, says that it isn't yours yet, and offers the same deal from the start. Saying the last line yourself earns the gift, however the earlier lines got there. A copied poem is in its speaker's voice, title and all, whoever copies it.
 - The anthology is saved twice, and either copy is enough. If something is saved but **no copy can be read**, the anthology says so until another gift is saved. You can still play, and the unread text is kept in the browser's storage, under keys with ".unread" in them.
@@ -75,6 +75,8 @@ These hold for every deal of words, bargains included, and every way of playing.
 | Speaking by way of the address adds just that couplet, or nothing if the word can't be said. Taking it back restores the conversation before. | transcript.stet |
 | A poem is its greeting, the prepared lines for each couplet in order, the bribe's couplet just before a bought word, and once it's over, the farewell for the gift that was given or else the dismissal. | poem.stet |
 | A word is offered, typed or tapped, in just the sounds in which it can be said. | typing.stet, stock.stet |
+| A word is only refused as not dealt if it's in the official's verse and nobody holds it. No word of their verse gets "You have no line for". | typing.stet |
+| An edition's list of words has its own and the earlier ones, and none that came later. The latest has them all. | script.stet |
 | Each sound lists its dealt words under those who may say them, with who spent them, how many evasions are left, and whether its gift is one line away. | stock.stet |
 | Adding a gift to your winnings gives it the new poem, and keeps every other gift and its poem. | winnings.stet |
 | Putting the two saved copies of your winnings together loses no gift. | winnings.stet |
@@ -86,6 +88,7 @@ The proofs stop in these places:
 - They're about calls that return. Replaying an address, however it's been edited, and playing by the hints are also proved to end without a panic, given enough stack and memory. So is dealing a rematch or a bargain, provided that the first deal and the first bargain pass their checks. Writing out a poem isn't.
 - After a gift, a hint could name a word that can't be said. The page turns Hint off then, which is only tested.
 - That a word is only spoken when you type or tap it, and never by opening a link, is only tested. So are the need for the coveted gift, that a bargain's prize does seal the right door, and putting the seals' two copies together.
+- That a deal is drawn from the edition that its link names is only tested.
 - They take the verse and its stored sounds as given.
 - Apart from the last, they're about the plain functions. None says what a screen passes to them or draws, or what the browser keeps. The compiler does check that no screen changes what's saved except through `satchel.keep`.
 
@@ -108,8 +111,9 @@ On all of the verse:
 On samples:
 
 - First deals, rematches and bargains, played at random, end as whole poems whose couplets rhyme, with no ending twice.
-- The words that are refused as spent are just those that the poem's lines end on.
-- Rematches and bargains find new deals, and a link to one goes on opening the same puzzle with the same replies. Each official's first twenty of each kind are recorded, and a few others. Adding, removing or reordering an official's words changes them, as does a change to the dealer.
+- The words that are refused as spent are just those that the poem's lines end on, and those refused as not dealt are just the verse's that the deal leaves out.
+- Rematches and bargains find new deals, and a link to one goes on opening the same puzzle with the same replies. Each official's first twenty of each kind and edition are recorded, and a few others. Removing or reordering an official's words changes them, as does a change to the dealer. So does adding a word, unless its `since` is a new `Edition`.
+- Each of the Gatekeeper's seventeen words can be yours, shared or only his, in a rematch and in a bargain.
 - The search, the choice of reply and the search for a win without the bribe agree with a slow model that plays every conversation out.
 - Everything on the page: what's drawn, why a word is refused, the officials' moods, the address, saving and copying.
 - A gift, its poem and a seal outlast a crash of the browser. A seal also outlasts damage to either copy, and an older page's saving.
@@ -118,7 +122,7 @@ On samples:
 - No control can be pressed before it shows, and a narrow window scrolls to each new line.
 - Whatever Tab can reach shows a ring when it has the focus, and "barred this turn" covers no other text.
 
-Nothing but the writer's ear checks that the dictionary is right, that a line for a word with two sounds uses it in the right sense, or that the lines scan. The dealer's speed was only measured by hand: in Chromium, the slowest of 1,080 bargains took a fifth of a second, which is no more than a rematch can.
+Nothing but the writer's ear checks that the dictionary is right, that a line for a word with two sounds uses it in the right sense, or that the lines scan. The dealer's speed was only measured by hand: in Chromium, the slowest of 1,080 bargains took a fifth of a second, which is no more than a rematch can. The Gatekeeper's second edition takes about as much work to deal as his first, as counted by `stet eval --cost`.
 
 ## The code
 
