@@ -59,38 +59,44 @@ These hold for every deal of words, bargains included, and every way of playing.
 | Rule | Where |
 |-|-|
 | Every line that you choose is answered with an ending that has the same stored sound. | conversation.stet |
-| In those couplets, nobody ends on a word that either side has ended on, in any of its sounds. | conversation.stet |
+| Among the lines that you choose and their answers, no word is an ending twice, even in another sound. | conversation.stet |
 | An official who bars repeats never hears a sound twice running, and nothing else is ever barred. | conversation.stet |
 | A conversation never runs past its breath, or goes on after the official has given way. Until then, you can say any word of yours that isn't spent or barred. | conversation.stet |
 | An official gives way if no safe rhyme remains, and never otherwise. | conversation.stet |
-| The gift that's given is the one whose name the official ended on. Without one, you're out of breath just when it's all used, and lost for words just when you have breath but nothing that you may say. | conversation.stet |
+| The gift that's given is the one whose name the official ended on. With no gift, you're out of breath if it's all used, and lost for words if you have breath but nothing that you may say. A conversation ends in no other way. | conversation.stet |
 | Against your best play, no other safe reply would keep a prize from you for longer than the one that's chosen. Booby prizes don't count. Replies that all outlast your breath count as equal, and a tie goes to the first. | conversation.stet, reply.stet |
 | Every encounter can be won whatever the official replies, and there's no sure win in fewer breaths. | encounter.stet |
 | The bribe buys at most one word, which is only the official's. | conversation.stet |
 | However a bargain is played, it only ends in a prize if the bribe has been used. | conversation.stet, honesty.stet |
-| Any deal has only words that its official has lines for, and no more breaths than `most_breath`, which is set to six. A bargain has at least `least_breath`, which is four. First deals and rematches have no bribe. | script.stet, officials.stet, rematch.stet |
+| A deal has only words that its official has lines for, and at most six breaths. A bargain has at least four. First deals and rematches have no bribe. | script.stet, officials.stet, rematch.stet |
 | Following the hints from the start wins any encounter. A hint to take couplets back goes far enough for a sure win, and no further. | advice.stet |
 | Once a hint says that you can't win, no word wins or makes a win possible again. | advice.stet |
-| On the same deal, replaying what was written for the address gives back the same conversation, replies and all. | transcript.stet |
-| Speaking by way of the address adds just that couplet, or nothing if the word can't be said. Taking it back restores the conversation before. | transcript.stet |
-| A poem is its greeting, the prepared lines for each couplet in order, the bribe's couplet just before a bought word, and once it's over, the farewell for the gift that was given or else the dismissal. | poem.stet |
-| A word is offered, typed or tapped, in just the sounds in which it can be said. | typing.stet, stock.stet |
-| A word is only refused as not dealt if it's in the official's verse and nobody holds it. No word of their verse gets "You have no line for". | typing.stet |
+| Given the same deal, the words kept in the address bring back the same conversation, replies and all. | transcript.stet |
+| Saying a word adds just its couplet, or nothing if it can't be said. Taking it back restores the conversation as it was. | transcript.stet |
+| A poem is its greeting and then each couplet's prepared lines, in order, with the bribe's couplet just before a bought word. A finished one closes with its gift's farewell, or with the dismissal if there's no gift. | poem.stet |
+| Whether you type a word or tap it, you're offered just the sounds in which you may say it. | typing.stet, stock.stet |
+| A word only counts as not dealt if it's one of the official's rhymes and nobody holds it. None of their rhymes counts as unknown. | typing.stet |
 | An edition's list of words has its own and the earlier ones, and none that came later. The latest has them all. | script.stet |
 | Each sound lists its dealt words under those who may say them, with who spent them, how many evasions are left, and whether its gift is one line away. | stock.stet |
-| Adding a gift to your winnings gives it the new poem, and keeps every other gift and its poem. | winnings.stet |
-| Putting the two saved copies of your winnings together loses no gift. | winnings.stet |
+| Adding a gift to a copy of the anthology gives it the new poem, and keeps that copy's other gifts and poems. | winnings.stet |
+| Putting the anthology's two copies together keeps every gift that's in either. | winnings.stet |
 | Adding seals keeps all the others. A conversation only counts for a seal if its bribe was used. | seals.stet |
 | No screen keeps a gift or a seal except straight after speaking a word. | app.stet |
 
 The proofs stop in these places:
 
-- They're about calls that return. Replaying an address, however it's been edited, and playing by the hints are also proved to end without a panic, given enough stack and memory. So is dealing a rematch or a bargain, provided that the first deal and the first bargain pass their checks. Writing out a poem isn't.
-- After a gift, a hint could name a word that can't be said. The page turns Hint off then, which is only tested.
-- That a word is only spoken when you type or tap it, and never by opening a link, is only tested. So are the need for the coveted gift, that a bargain's prize does seal the right door, and putting the seals' two copies together.
-- That a deal is drawn from the edition that its link names is only tested.
-- They take the verse and its stored sounds as given.
-- Apart from the last, they're about the plain functions. None says what a screen passes to them or draws, or what the browser keeps. The compiler does check that no screen changes what's saved except through `satchel.keep`.
+- **The screens.** Only the last rule is about them, along with the compiler's check that they save through `satchel.keep` alone. No proof says what a screen draws, or what it passes to the rules. So these are only tested:
+  - A word is only spoken when you type or tap it, and never by opening a link.
+  - A deal is drawn from the edition that its link names.
+  - A bargain needs the coveted gift.
+  - Hint is off after a gift, when it could name a word that can't be said.
+- **Saving.** Nothing proves that each copy of the anthology has every gift. Today a copy can lack some, and then damage to the other loses them (REVIEWS.md, bug 1). These are only tested:
+  - The gift that's kept is the one that you were given.
+  - A bargain's prize seals the right door, and nothing else earns a seal.
+  - Either copy of the seals is enough.
+- **Typing.** Picking the word out of what you type is only tested, and fails with some emoji (REVIEWS.md, bug 2). A refusal's wording is only tested too. So is its reason, apart from the rule on words that aren't dealt.
+- **What's taken as given.** That's the verse, its stored sounds, which gifts are prizes, and the limits of four and six breaths.
+- **Panics and endless loops.** A rule only covers work that finishes. Replaying any list of words from an address, and playing by the hints, are proved to finish without a panic, given enough stack and memory. So is dealing, provided that the first deal and the first bargain pass their checks. Writing out a poem isn't.
 
 ### Checked as it runs
 
