@@ -39,3 +39,51 @@ Two bugs, both seen on the built site in Chromium. None was found in the rules o
 - **Saving.** Two tabs, blocked storage, and a crash after a seal and a newer poem, which both came back.
 - **Layout.** No words overlap or overflow at four widths from 320 to 1,010 pixels.
 - **The verse,** by reading: the couplets rhyme, and each word with two sounds is used in the right sense.
+
+## 2027-01-08, again, at 4a746cb
+
+This review looked where the first didn't: at the page under a real mouse, finger and keyboard, in windows as short as a phone's. It found four small bugs, all seen on the released site in Chromium, with a phone emulated where one is named. None loses a gift or breaks a rule of play. Their numbers go on from the first review's, since the code hasn't changed and bugs 1 and 2 are still open.
+
+### Bugs
+
+**3. On a phone, the winning line can be spoken off the screen.**
+
+- Input: on a touch screen of 390 × 664, open /meet/mayor and scroll to the foot of the page, where the words are. Tap HOUSE (as in COWS), NOSE, BOWS (as in COWS), CLOSE (as in PROSE), SPOUSE and ROWS (as in PROSE).
+- Right answer: "Let the people speak prose!" and the closing couplet come into view. README.md says that "a narrow window scrolls to each new line", and this is the line that the whole game leads up to.
+- What it did: it stopped with the verdict at the top of the screen, and no line of the poem in sight. The Mayor's surrender was 132 pixels above the top. The player has to scroll up to find it.
+- It does the same in her first bargain, and at 360 × 640 in the Ferrywoman's first deal (FOUR, DOOR, SNORE, SHORE). It depends on how far the page is scrolled.
+
+**4. On a phone, tapping a word can make the page jump, and put "Start over" under your finger.**
+
+- Input, with the crow, on a touch screen of 360 × 640:
+  1. Open `/bargain/judge?said=goose.ooss-tale.ail-use.ooss`, and scroll down 478 pixels, so that the poem's last lines and the first words both show.
+  2. Tap EXCUSE (as in SHOES).
+  3. A second later, tap the same spot.
+- Right answer: the words stay where they are. app.tests asks for that, in "on a phone, tapping a word doesn't move the others" and "buying a word shows both of its couplets, and moves no word".
+- What it did: the page jumped by 192 pixels, which took every word off the screen. The second tap hit "Start over", and wiped the conversation.
+- It needs no bargain. At 390 × 664, scroll to the foot of /meet/ferrywoman, and tap FOUR and DOOR. The words drop by 53 pixels each time, which is more than a word's height.
+
+**5. A poem won in a tab with an older version of the page doesn't replace the earlier one.** This is rare.
+
+- Input: keep a tab open on the page as it was just before 5533462. In another tab, on today's page, win the goat with COAT, THROAT. In the old tab, win it with BRIE, COAT, THROAT. Open /anthology on today's page.
+- Right answer: the poem with BRIE. README.md says that the anthology keeps each gift "with the latest poem that got it", and allows for older versions saving.
+- What it did: it showed the earlier poem, without BRIE.
+
+**6. On a small phone, the Mayor's door cuts off the mouse.** This is only a matter of looks.
+
+- Input: open the town in a window 320 pixels wide.
+- Right answer: her door shows its four gifts whole, as it does from 360 pixels up.
+- What it did: the door's edge hid 22 of the mouse's 38 pixels, and the end of "Balcony". At 340 pixels, the width that app.tests calls a small phone, it hid 10.
+
+### For the owner to decide
+
+- **Should "Start over" be undoable?** It wipes the conversation at one tap, and Back then leaves the meeting. After "Deal new words", Back does bring the conversation back. Bug 4 makes a stray tap likelier.
+
+### What else was tried
+
+- **Doing it twice.** All twelve first deals and bargains were won by clicks or taps, in eleven sizes of window. Where a word moved and left another control under the pointer, the double clicks and double taps that I tried did nothing more. A held Enter doesn't choose one of BOW's sounds.
+- **Typing fast.** A whole win typed in one burst, also with the processor slowed six times, and a word half composed in a phone's keyboard. Leaving, reloading or dealing straight after a word loses nothing, and the address is still right after 260 quick changes.
+- **Saving.** Storage that's really full shows its notice and keeps the earlier gifts. A gift is saved after the site's data is cleared under an open tab. A page that Back restores from the browser's cache knows of a gift won in another tab.
+- **The network.** The game plays on offline. A screen whose script can't be fetched says so, and comes once it can.
+- **Speed of play.** In 144 random conversations on new deals, the slowest reply took 0.16 s and the slowest hint 0.08 s.
+- **Other ways of reading it.** Copied poems match the anthology's. Dark mode, forced colors and a meeting's accessibility tree showed nothing wrong. No real phone or screen reader was tried.
