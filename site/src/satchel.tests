@@ -1,13 +1,14 @@
 import test_tabs { BrowserTab, TabStorageArea, css, open_blank_tab, open_tab }
 
-import ./playing { enter, poem_endings }
+import ./playing { enter, poem_endings, words_in }
 
 with test_tabs
 
-table Win     | official: Str | words: Str         | endings: Str {
-  goat        | "gatekeeper"  | "coat throat"      | "late gate coat moat throat goat hat that"
-  slower_goat | "gatekeeper"  | "brie coat throat" | "late gate brie tea coat moat throat goat hat that"
-  eel         | "ferrywoman"  | "deal meal"        | "stare there deal wheel meal eel sleeve leave"
+table Win     | official: Str | words: Str            | endings: Str {
+  goat        | "gatekeeper"  | "coat throat"         | "late gate coat moat throat goat hat that"
+  slower_goat | "gatekeeper"  | "brie coat throat"    | "late gate brie tea coat moat throat goat hat that"
+  eel         | "ferrywoman"  | "deal meal"           | "stare there deal wheel meal eel sleeve leave"
+  key         | "gatekeeper"  | "tea quay knee three" | "late gate tea fee quay brie knee decree three key twice mice"
 }
 
 const old_save =
@@ -19,7 +20,8 @@ test "through wins, reloads and crashes, each gift keeps its latest poem" {
   var goat_poem = if on_disk is none { "" } else { "goat" }, eel_poem = ""
   tab = open_blank_tab()
   tab.store(:local, "winnings", on_disk)
-  for win in [each(Win.all), each(Win.all)] {
+  wins: List<Win> = [:goat, :slower_goat, :eel]
+  for win in [each(wins), each(wins)] {
     tab.visit("/meet/{win.official}")
     enter(tab, win.words)
     if win == :eel { eel_poem = win.endings } else { goat_poem = win.endings }
@@ -144,4 +146,57 @@ test "a gift that couldn't be saved neither ends the warning nor starts it" {
   enter(tab, "brie coat throat")
   tab.click("Anthology 1/16")
   expect warns(tab) != other.is_readable and is_stored(tab, :local, "scribble")
+}
+
+table Place | area: TabStorageArea | slot: Str {
+  lasting   | :unsent              | "anthology"
+  original  | :local               | "winnings"
+}
+
+fn Place.other(self) -> Place {
+  if self == :lasting { :original } else { :lasting }
+}
+
+fn cut_short(tab: BrowserTab, place: Place) {
+  text = tab.stored(place.area, place.slot) else panic("nothing is saved there")
+  tab.store(place.area, place.slot, text.first_bytes(40))
+}
+
+fn play(tab: BrowserTab, wins: [Win]) {
+  for win in wins {
+    tab.visit("/meet/{win.official}")
+    enter(tab, win.words)
+  }
+}
+
+fn expect_anthology(tab: BrowserTab, wins: [Win]) {
+  tab.visit("/anthology")
+  expect poem_endings(tab) == wins.map(win => win.endings).join(" ") and not warns(tab)
+}
+
+test "after a crash or an older version's save, the next gift makes either copy enough" {
+  set_time_limit(120s)
+  tab = open_blank_tab()
+  play(tab, [:goat, :key])
+  lost = each(Place.all)
+  tab.store(lost.area, lost.slot, none)
+  play(tab, [:eel])
+  cut_short(tab, each(Place.all))
+  expect_anthology(tab, [:key, :goat, :eel])
+}
+
+test "the copies can be damaged in turn, if there's a gift between, even one that I have" {
+  set_time_limit(120s)
+  (first, between) = (each(Place.all), each(Win.eel, Win.goat))
+  tab = open_blank_tab()
+  play(tab, [:goat, :key])
+  cut_short(tab, first)
+  play(tab, [between])
+  cut_short(tab, first.other())
+  expect_anthology(tab, if between == :eel { [:key, :goat, :eel] } else { [:key, :goat] })
+  tab.visit("/")
+  expect words_in(tab, ".door:has(.seal) :is(h2, .seal)") == "The Gatekeeper Cornered"
+  tab.visit("/bargain/ferrywoman")
+  enter(tab, "guide")
+  expect poem_endings(tab) == "stare there guide side"
 }
