@@ -1,6 +1,7 @@
 import test_tabs { BrowserTab, TabStorageArea, css, open_blank_tab, open_tab }
 
 import ./playing { enter, poem_endings, words_in }
+import ./sounds { Gift }
 
 with test_tabs
 
@@ -199,4 +200,65 @@ test "the copies can be damaged in turn, if there's a gift between, even one tha
   tab.visit("/bargain/ferrywoman")
   enter(tab, "guide")
   expect poem_endings(tab) == "stare there guide side"
+}
+
+// The endings of the poems that this copy would bring back by itself.
+fn endings_in(tab: BrowserTab, place: Place) -> Text {
+  saved = Winnings.from_saved(tab.stored(place.area, place.slot) else "") else return "unreadable"
+  lines = Gift.all.flat_map(gift => saved.poem_for(gift) else [])
+  lines.map(line => line.parts().1).join(" ")
+}
+
+fn expect_in_each_copy(tab: BrowserTab, wins: [Win]) {
+  for place in Place.all {
+    expect endings_in(tab, place) == wins.map(win => win.endings).join(" ")
+  }
+}
+
+// How a tab comes by a change to what's saved. One in the back cache misses it.
+type News = reloaded | heard | missed
+
+test "whatever has become of one copy, any gift leaves the whole anthology in each" {
+  set_time_limit(120s)
+  (place, news) = (each(Place.all), each(News.all))
+  tab = open_tab("/meet/gatekeeper")
+  enter(tab, Win.goat.words)
+  first_save = tab.stored(place.area, place.slot)
+  remains: Text? =
+    each(first_save, SavedCopy.missing.text, SavedCopy.no_gifts.text, SavedCopy.cut_short.text)
+
+  // They're a new gift, the same gift and poem again, and a new poem for an old gift.
+  for win in [Win.key, Win.key, Win.slower_goat] {
+    tab.click("Start over")
+    tab.store(place.area, place.slot, remains, is_heard: news == :heard)
+    if news == :reloaded { tab.reload() }
+    enter(tab, win.words)
+    expect_in_each_copy(tab, [:key, if win == :key { :goat } else { win }])
+  }
+}
+
+test "a gift that another tab saved in one copy is in both after my next, heard of or not" {
+  set_time_limit(120s)
+  elsewhere = open_blank_tab(browser: "elsewhere")
+  play(elsewhere, [:eel])
+  place = each(Place.all)
+  tab = open_tab("/meet/gatekeeper")
+  tab.store(
+    place.area,
+    place.slot,
+    elsewhere.stored(:local, "winnings"),
+    is_heard: each(true, false),
+  )
+  enter(tab, Win.goat.words)
+  expect_in_each_copy(tab, [:goat, :eel])
+}
+
+test "two tabs that win at once leave both gifts in each copy" {
+  (first, second) = (open_tab("/meet/gatekeeper"), open_tab("/meet/ferrywoman"))
+  for (at_gate, at_river) in [("coat", "deal"), ("throat", "meal")] {
+    enter(first, at_gate)
+    enter(second, at_river)
+  }
+
+  expect_in_each_copy(first, [:goat, :eel])
 }
