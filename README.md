@@ -27,7 +27,8 @@ Type one of your words, or tap it. It drops into a line of verse, and the offici
 - The Gatekeeper's verse has a **second edition**, which adds TREE, BEE, SEA, BOAT and VOTE to his twelve words. A new rematch draws twelve of the seventeen and a new bargain eleven, and their links have `edition=second`. A link without that is dealt from the original twelve, as it always was, and his first deal and first bargain keep their words.
 - The **anthology** keeps each of the 16 gifts in your browser, with the latest poem that got it. A conversation is kept in the page's address, so you can reload it or send it to a friend.
 - **Opening a link** never changes your anthology. If a conversation ends in a gift that your anthology lacks, the verdict names it, says that it isn't yours yet, and offers the same deal from the start. Saying the last line yourself earns the gift, however the earlier lines got there. A copied poem is in its speaker's voice, title and all, whoever copies it.
-- The anthology is saved twice, and either copy is enough. If something is saved but **no copy can be read**, the anthology says so until another gift is saved. You can still play, and the unread text is kept in the browser's storage, under keys with ".unread" in them.
+- The anthology is **saved twice**. Whenever you're given a gift, even one that you have, all of it goes into both copies, and either is then enough. A copy that a crash, damage or an older version has left behind stays so until your next gift. So does one that's saved just after a crash, in the moment before the browser has put back what was lost.
+- If something is saved but **no copy can be read**, the anthology says so until another gift is saved. You can still play, and the unread text is kept in the browser's storage, under keys with ".unread" in them.
 
 ### Hard bargains
 
@@ -80,6 +81,7 @@ These hold for every deal of words, bargains included, and every way of playing.
 | Each sound lists its dealt words under those who may say them, with who spent them, how many evasions are left, and whether its gift is one line away. | stock.stet |
 | Adding a gift to a copy of the anthology gives it the new poem, and keeps that copy's other gifts and poems. | winnings.stet |
 | Putting the anthology's two copies together keeps every gift that's in either. | winnings.stet |
+| A copy that catches up with the anthology has all of its gifts and poems, and keeps any other gift that it had. | winnings.stet |
 | Adding seals keeps all the others. A conversation only counts for a seal if its bribe was used. | seals.stet |
 | No screen keeps a gift or a seal except straight after speaking a word. | app.stet |
 
@@ -90,7 +92,8 @@ The proofs stop in these places:
   - A deal is drawn from the edition that its link names.
   - A bargain needs the coveted gift.
   - Hint is off after a gift, when it could name a word that can't be said.
-- **Saving.** Nothing proves that each copy of the anthology has every gift. Today a copy can lack some, and then damage to the other loses them (REVIEWS.md, bug 1). These are only tested:
+- **Saving.** No proof says what reaches the browser's storage. These are only tested:
+  - After any gift, each copy has the whole anthology, whatever had become of the other.
   - The gift that's kept is the one that you were given.
   - A bargain's prize seals the right door, and nothing else earns a seal.
   - Either copy of the seals is enough.

@@ -55,28 +55,25 @@ fn is_lost(first: Condition, second: Condition) -> Bool {
 
 // Keeps a gift, and the seal that came with it if there is one.
 pub fn keep(keepsake: Keepsake, seal: Official?) {
+  // A tab in the browser's back cache doesn't hear what other tabs save.
+  @lasting.read_again()
+  @original.read_again()
   @was_unreadable = @is_unreadable
   @were_seals_unreadable = @are_seals_unreadable
 
-  // An open tab still remembers copies that have been damaged, and a slot won't save what it
-  // already remembers. So winning with the very same poem takes two saves.
-  if @is_unreadable and @contents.poem_for(keepsake.gift) == keepsake.lines {
-    save(Keepsake { ..keepsake, lines: [] })
-  }
+  var whole = copy @contents
+  whole.add(keepsake)
 
-  save(keepsake)
+  // The whole anthology goes into both copies, which mends one that's damaged or has fallen behind.
+  // A slot copies any text that it can't read to another key, before it saves over it.
+  @lasting.change(it => it.take_in(whole))
+  @original.change(it => it.take_in(whole))
 
-  // Every seal goes into both copies, which mends one that was damaged or couldn't be saved.
+  // Every seal goes into both of their copies, for the same reason.
   var sealed = copy @bribed
   if seal is some(official) { sealed.push(official) }
   if not sealed.is_empty() {
     @lasting_seals.change(it => it.add(sealed))
     @spare_seals.change(it => it.add(sealed))
   }
-}
-
-// A slot copies any text that it can't read to another key, before it saves over it.
-fn save(keepsake: Keepsake) {
-  @lasting.change(it => it.add(keepsake))
-  @original.change(it => it.add(keepsake))
 }

@@ -262,3 +262,17 @@ test "two tabs that win at once leave both gifts in each copy" {
 
   expect_in_each_copy(first, [:goat, :eel])
 }
+
+test "a copy that couldn't be mended for want of room is mended by the next gift" {
+  place = each(Place.all)
+  tab = open_tab("/meet/gatekeeper")
+  enter(tab, Win.goat.words)
+  cut_short(tab, place)
+  for is_full in [true, false] {
+    tab.set_storage_full(is_full)
+    tab.click("Start over")
+    enter(tab, Win.goat.words)
+  }
+
+  expect_in_each_copy(tab, [:goat])
+}

@@ -7,7 +7,11 @@ import ./sounds { Gift }
 
 pub data Keepsake { gift: Gift, lines: List<Line> }
 
-pub type Winnings { keepsakes: List<Keepsake> = [] }
+pub type Winnings {
+  keepsakes: List<Keepsake> = [],
+  // A slot won't save what it already remembers, even over a damaged copy. So each save flips this.
+  flip: Bool = false,
+}
   // Nothing that's done to a player's winnings takes a gift away.
   claim every method {
     every gift: Gift {
@@ -53,7 +57,21 @@ pub fn Winnings.updated_by(self, newer: Winnings) -> Winnings {
     result.poem_for(gift) == if newer.has(gift) { newer.poem_for(gift) } else { @poem_for(gift) }
   }
 
-  Winnings { keepsakes: newer.keepsakes + @keepsakes.filter(kept => not newer.has(kept.gift)) }
+  others = @keepsakes.filter(kept => not newer.has(kept.gift))
+  Winnings { ..self, keepsakes: newer.keepsakes + others }
+}
+
+// How a saved copy catches up with the whole anthology.
+pub fn Winnings.take_in(edit self, whole: Winnings) {
+  // However far behind it was, it has every poem of the whole, and keeps any other that it had.
+  claim every gift: Gift {
+    @poem_for(gift) == if whole.has(gift) { whole.poem_for(gift) } else { old @poem_for(gift) }
+  }
+
+  claim self != old self
+
+  @keepsakes = @updated_by(whole).keepsakes
+  @flip = not @flip
 }
 
 pub fn Winnings.poem_for(self, gift: Gift) -> List<Line>? {
