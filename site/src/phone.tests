@@ -1,7 +1,9 @@
 // Where things are on a touch screen, before and after a word is tapped.
+import random
 import test_tabs { BrowserTab, css }
 
-import ./playing { open_phone, poem_endings, words_in }
+import ./officials { Official }
+import ./playing { enter, open_phone, poem_endings, words_in }
 
 with test_tabs
 
@@ -56,4 +58,56 @@ test "tapping a word after a hint moves none" {
   tab.tap("Hint")
   tap_still(tab, "Say tea, to rhyme with key")
   expect words_in(tab, ".hint") == ""
+}
+
+table Screen         | width: Int | height: Int {
+  folded             | 280        | 500
+  small              | 360        | 640
+  // Here the buttons only fit beside the breath once there's one left.
+  large              | 480        | 700
+  sideways           | 667        | 320
+  too_tall_to_scroll | 390        | 1600
+  tablet             | 1024       | 600
+}
+
+fn any_text(tab: BrowserTab, selector: Str, edit rng: random.Rng) -> Text {
+  rng.choice(tab.texts(css(selector))) else panic("nothing matches")
+}
+
+// Chooses a word that can be said, and scrolls it to any height on the screen that it can reach.
+fn find_word(tab: BrowserTab, screen: Screen, edit rng: random.Rng) -> Text {
+  word = css(".tile:enabled", text: any_text(tab, ".tile:enabled", edit rng))
+  tab.scroll_by(word, 0.0, 0.0)
+  tab.scroll_by(word, 0.0, tab.bounding_box(word).y - F64(5 + rng.below(screen.height - 50)))
+  word
+}
+
+test "on any screen, however it's scrolled and whatever shows, a tap moves no word until the end" {
+  set_time_limit(300s)
+  screen = each(Screen.all)
+  var rng = random.new(screen.width)
+  tab = open_phone(screen.width, screen.height, "/")
+  for official in Official.all {
+    for kind in ["meet", "bargain"] {
+      tab.visit("/{kind}/{official.name}")
+      loop {
+        // A hint, a complaint and a draft each take up room until the next word is said.
+        if rng.below(3) == 0 { tab.tap("Hint") }
+        match rng.below(4) {
+          0 => enter(tab, "orange")
+          1 => tab.type("Your ending", any_text(tab, ".tile:enabled b", edit rng))
+          else => {}
+        }
+
+        word = find_word(tab, screen, edit rng)
+        before = middles(tab)
+        tab.tap(word)
+        if tab.count(css(".verdict")) > 0 { break }
+        expect_unmoved(tab, before)
+        (line, box) =
+          (tab.bounding_box(css(".verses li:last-child")), tab.bounding_box(css("#poem")))
+        expect box.y <= line.y and line.y + line.height <= box.y + box.height
+      }
+    }
+  }
 }
