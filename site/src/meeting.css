@@ -11,6 +11,7 @@
   max-width: 80rem;
   margin: 0 auto;
   padding: 0 1.25rem 1.25rem;
+  overflow-anchor: none; /* Or the browser would scroll the page to follow a line of the poem. */
 }
 
 .lesson { grid-area: lesson; margin: 0 0.5rem; line-height: 1.4; color: var(--moonlight) }
@@ -40,6 +41,7 @@
 }
 .manuscript h1 { margin: 0; font-size: 1.9rem; line-height: 1.15 }
 .predicament { margin: 0.2rem 0 0; font-style: italic; color: var(--faded); text-wrap: balance }
+.sheet { display: flex; flex-direction: column; flex-grow: 1 }
 
 @media (max-width: 1000px) {
   .meeting { display: flex; flex-direction: column; max-width: 42rem; padding-inline: 0.5rem }
@@ -48,6 +50,7 @@
   .ongoing {
     display: flex;
     flex-direction: column-reverse; /* This keeps it scrolled to the end. */
+    flex-grow: 1;
     height: 6.6rem;
     overflow-y: auto;
     padding-top: 0.5rem;

@@ -17,6 +17,7 @@ import ./script { Edition }
 import ./seals
 import ./sounds { Ending }
 import ./stage { Stage }
+import ./steady { steady_words }
 import ./transcript
 import ./verdict { Verdict }
 import ./winnings { Keepsake }
@@ -54,6 +55,7 @@ view Audience(official: Official, deal: Int?, edition: Edition, is_bargain: Bool
   live talk = transcript.replay(@encounter, @said)
   live lines = poem.compose(official.script(), @talk)
   live can_speak = not is_bargain or satchel.contents.has(official.covets)
+  live steady = steady_words(@talk)
 
   // In a narrow window the poem scrolls. It's laid out from the bottom, so 0 is its latest line.
   task show_latest_line {
@@ -64,6 +66,7 @@ view Audience(official: Official, deal: Int?, edition: Edition, is_bargain: Bool
 
   fn speak(plea: Ending) {
     if not @can_speak { return }
+    @steady.hold()
     @said = transcript.after_speaking(@talk, plea)
     if @talk.outcome() is some(:gave(gift)) {
       seal: Official? = if seals.is_earned_by(@talk) { official } else { none }
@@ -89,34 +92,36 @@ view Audience(official: Official, deal: Int?, edition: Edition, is_bargain: Bool
         <h1>"The {official.title}"</h1>
         <p class="predicament">{official.script().predicament}</p>
       </header>
-      <div id="poem" role="log" class.ongoing={@talk.outcome() is none}>
-        <Verses
-          lines={@lines}
-          title={official.title}
-          is_finished={@talk.outcome() is not none}
-          acceptance={official.script().bribery.official}
+      <div class="sheet" style.min-height={if @steady.sheet_height is some(height) { "{height}px" }}>
+        <div id="poem" role="log" class.ongoing={@talk.outcome() is none}>
+          <Verses
+            lines={@lines}
+            title={official.title}
+            is_finished={@talk.outcome() is not none}
+            acceptance={official.script().bribery.official}
+          />
+        </div>
+        if @talk.outcome() is some(outcome) {
+          <Verdict
+            official={official}
+            is_bargain={is_bargain}
+            outcome={outcome}
+            lines={@lines}
+            on.retry={@said = ""}
+          />
+        } else if @can_speak {
+          <Composer official={official} talk={@talk} on.speak={speak(value)}/>
+        }
+        if is_bargain {
+          <Bribe official={official} talk={@talk} is_wanting={not @can_speak}/>
+        }
+        <Controls
+          talk={@talk}
+          can_speak={@can_speak}
+          on.take_back={take_back()}
+          on.start_over={@said = ""}
         />
       </div>
-      if @talk.outcome() is some(outcome) {
-        <Verdict
-          official={official}
-          is_bargain={is_bargain}
-          outcome={outcome}
-          lines={@lines}
-          on.retry={@said = ""}
-        />
-      } else if @can_speak {
-        <Composer official={official} talk={@talk} on.speak={speak(value)}/>
-      }
-      if is_bargain {
-        <Bribe official={official} talk={@talk} is_wanting={not @can_speak}/>
-      }
-      <Controls
-        talk={@talk}
-        can_speak={@can_speak}
-        on.take_back={take_back()}
-        on.start_over={@said = ""}
-      />
     </section>
     <RhymeBook official={official} talk={@talk} can_speak={@can_speak} on.speak={speak(value)}/>
     <Deals official={official} is_bargain={is_bargain} is_rematch={deal is not none}/>

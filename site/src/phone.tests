@@ -37,8 +37,10 @@ test "buying EXCUSE moves no word, so a second tap on that spot does nothing" {
   excuse = "Buy excuse, to rhyme with shoes"
   tab = open_phone(360, 640, "/bargain/judge?said=goose.ooss-tale.ail-use.ooss")
   scroll_to(tab, 478.0)
+  spot = tab.bounding_box(excuse)
   tap_still(tab, excuse)
-  tab.finger_down(excuse, 20.0, 15.0)
+  whole = tab.bounding_box(css(".frame"))
+  tab.finger_down(css(".frame"), spot.x + 20.0 - whole.x, spot.y + 15.0 - whole.y)
   tab.finger_up()
   expect poem_endings(tab).ends_with("excuse snooze")
   expect words_in(tab, ".breath") == "1 breath left"
@@ -110,4 +112,25 @@ test "on any screen, however it's scrolled and whatever shows, a tap moves no wo
       }
     }
   }
+}
+
+type Renewal = new_deal | new_try | turned_round
+
+test "the room that a hint took is given back with a new deal, a new try or a turn of the phone" {
+  set_time_limit(120s)
+  tab = open_phone(390, 664, "/meet/gatekeeper?said=coat.oat")
+  height = tab.bounding_box(css("#poem")).height
+  tab.tap("Hint")
+  tab.tap("Say tea, to rhyme with key")
+  expect tab.bounding_box(css("#poem")).height > height
+  match each(Renewal.all) {
+    :new_deal => tab.tap("Deal new words")
+    :new_try => {
+      tab.tap("Say throat, to rhyme with goat")
+      tab.tap("Try again")
+    }
+    :turned_round => tab.resize(664, 390)
+  }
+
+  expect tab.bounding_box(css("#poem")).height == height
 }

@@ -62,7 +62,9 @@
   transition: opacity 0.3s var(--wait, 0s), rotate 0.3s var(--wait, 0s), translate 0.1s;
 }
 .theirs .tile { box-shadow: inset 0 0 0 1.5px var(--tint); color: var(--tint) }
-.tile:enabled:hover { translate: 0 -2px }
+@media (hover: hover) {
+  .tile:enabled:hover { translate: 0 -2px } /* After a tap, the hover would stay behind. */
+}
 .tile:disabled { opacity: 0.7 }
 .tile[data-spent-by] { opacity: 0.36; rotate: -6deg }
 .tile[data-spent-by="official"] { --wait: var(--pause); rotate: 6deg }
