@@ -92,7 +92,10 @@ view Audience(official: Official, deal: Int?, edition: Edition, is_bargain: Bool
         <h1>"The {official.title}"</h1>
         <p class="predicament">{official.script().predicament}</p>
       </header>
-      <div class="sheet" style.min-height={if @steady.sheet_height is some(height) { "{height}px" }}>
+      <div
+        class="sheet"
+        style.min-height={if @steady.sheet_height is some(height) { "{height}px" }}
+      >
         <div id="poem" role="log" class.ongoing={@talk.outcome() is none}>
           <Verses
             lines={@lines}

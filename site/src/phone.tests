@@ -1,6 +1,6 @@
 // Where things are on a touch screen, before and after a word is tapped.
 import random
-import test_tabs { BrowserTab, css }
+import test_tabs { BoundingBox, BrowserTab, css }
 
 import ./officials { Official }
 import ./playing { enter, open_phone, poem_endings, words_in }
@@ -60,6 +60,39 @@ test "tapping a word after a hint moves none" {
   tab.tap("Hint")
   tap_still(tab, "Say tea, to rhyme with key")
   expect words_in(tab, ".hint") == ""
+}
+
+fn is_on_screen(box: BoundingBox, height: Int) -> Bool {
+  0.0 <= box.y and box.y + box.height <= F64(height)
+}
+
+fn last_four_lines(tab: BrowserTab) -> List<BoundingBox> {
+  tab.bounding_boxes(css(".verses li:nth-last-child(-n + 4)"))
+}
+
+test "cornering the Mayor shows her surrender, the closing couplet and the verdict" {
+  set_time_limit(120s)
+  tab = open_phone(390, 664, "/meet/mayor")
+  scroll_to(tab, far)
+  for (word, rhyme) in [
+    ("house", "cows"), ("nose", "prose"), ("bows", "cows"), ("close", "prose"), ("spouse", "mouse"),
+    ("rows", "prose"),
+  ] {
+    tab.tap("Say {word}, to rhyme with {rhyme}")
+  }
+
+  expect poem_endings(tab).ends_with("rows prose time rhyme")
+  expect last_four_lines(tab).all(line => is_on_screen(line, 664))
+  expect is_on_screen(tab.bounding_box(css("h2", text: "Cornered!")), 664)
+}
+
+test "winning the oar on a small phone shows the last two couplets" {
+  set_time_limit(120s)
+  tab = open_phone(360, 640, "/meet/ferrywoman")
+  scroll_to(tab, far)
+  for word in ["four", "door", "snore", "shore"] { tab.tap("Say {word}, to rhyme with oar") }
+  expect poem_endings(tab).ends_with("shore oar round drowned")
+  expect last_four_lines(tab).all(line => is_on_screen(line, 640))
 }
 
 table Screen         | width: Int | height: Int {
