@@ -3,7 +3,8 @@ import random
 import test_tabs { BoundingBox, BrowserTab, css }
 
 import ./officials { Official }
-import ./playing { enter, open_phone, poem_endings, words_in }
+import ./playing { enter, open_phone, open_with, poem_endings, words_in }
+import ./sounds { Gift }
 
 with test_tabs
 
@@ -95,6 +96,30 @@ test "winning the oar on a small phone shows the last two couplets" {
   expect last_four_lines(tab).all(line => is_on_screen(line, 640))
 }
 
+// The verdict may only be cut off if the lines above it have been scrolled right to the top.
+fn expect_ending_in_view(tab: BrowserTab, height: Int) {
+  lines = last_four_lines(tab)
+  expect lines.all(line => is_on_screen(line, height))
+  expect is_on_screen(tab.bounding_box(css(".verdict")), height) or lines[0].y < 5.0
+}
+
+test "however a typed word ends a conversation, the ending comes into view" {
+  set_time_limit(120s)
+  (width, height) = each((1280, 400), (390, 260))
+  tab = open_with(Gift.all, "/")
+  tab.resize(width, height)
+  for (address, word) in [
+    ("/meet/gatekeeper?said=tea.ee-quay.ee-knee.ee", "three"),
+    ("/meet/gatekeeper?said=coat.oat", "throat"),
+    ("/meet/gatekeeper?said=knee.ee-three.ee-quay.ee", "coat"),
+    ("/bargain/ferrywoman?said=guide.ide-tide.ide-cried.ide", "wide"),
+  ] {
+    tab.visit(address)
+    enter(tab, word)
+    expect_ending_in_view(tab, height)
+  }
+}
+
 table Screen         | width: Int | height: Int {
   folded             | 280        | 500
   small              | 360        | 640
@@ -117,7 +142,7 @@ fn find_word(tab: BrowserTab, screen: Screen, edit rng: random.Rng) -> Text {
   word
 }
 
-test "on any screen, however it's scrolled and whatever shows, a tap moves no word until the end" {
+test "on any screen, however it's scrolled, no tap moves a word until one brings the ending into view" {
   set_time_limit(300s)
   screen = each(Screen.all)
   var rng = random.new(screen.width)
@@ -143,6 +168,8 @@ test "on any screen, however it's scrolled and whatever shows, a tap moves no wo
           (tab.bounding_box(css(".verses li:last-child")), tab.bounding_box(css("#poem")))
         expect box.y <= line.y and line.y + line.height <= box.y + box.height
       }
+
+      expect_ending_in_view(tab, screen.height)
     }
   }
 }
