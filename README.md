@@ -25,6 +25,7 @@ Type one of your words, or tap it. It drops into a line of verse, and the offici
 - The Judge and the Mayor won't hear the same sound in two couplets running.
 - **Hint** and **Take it back** are free, and you can meet the officials in any order. **Deal new words** makes a new puzzle from the same official's verse.
 - On a **touch screen**, tapping a word moves no word, unless it ends the conversation. The poem's box turns to its latest line, even if part of the box is off the screen, and takes over the room of a hint or a message that has gone.
+- When a conversation ends, its last two couplets come into view, and so does the verdict as far as there's room.
 - The Gatekeeper's verse has a **second edition**, which adds TREE, BEE, SEA, BOAT and VOTE to his twelve words. A new rematch draws twelve of the seventeen and a new bargain eleven, and their links have `edition=second`. A link without that is dealt from the original twelve, as it always was, and his first deal and first bargain keep their words.
 - The **anthology** keeps each of the 16 gifts in your browser, with the latest poem that got it. A conversation is kept in the page's address, so you can reload it or send it to a friend.
 - **Opening a link** never changes your anthology. If a conversation ends in a gift that your anthology lacks, the verdict names it, says that it isn't yours yet, and offers the same deal from the start. Saying the last line yourself earns the gift, however the earlier lines got there. A copied poem is in its speaker's voice, title and all, whoever copies it.
@@ -130,7 +131,7 @@ On samples:
 - The anthology warns just when no saved copy can be read, and the next save destroys none of them.
 - In a narrow window the lesson comes before anything to play with, and in a wide one a meeting doesn't scroll past its end.
 - No control can be pressed before it shows, and in a narrow window the poem's box turns to each new line.
-- On six sizes of touch screen, scrolled at random, tapping a word moves no word until the conversation ends.
+- On six sizes of touch screen, scrolled at random, tapping a word moves no word until the conversation ends, and then its ending comes into view.
 - Whatever Tab can reach shows a ring when it has the focus, and "barred this turn" covers no other text.
 
 Nothing but the writer's ear checks that the dictionary is right, that a line for a word with two sounds uses it in the right sense, or that the lines scan. The dealer's speed was only measured by hand: in Chromium, the slowest of 1,080 bargains took a fifth of a second, which is no more than a rematch can. The Gatekeeper's second edition takes about as much work to deal as his first, as counted by `stet eval --cost`.

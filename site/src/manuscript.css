@@ -7,6 +7,7 @@
   grid-template-columns: var(--margin) 1fr;
   align-items: baseline;
   margin: 0;
+  scroll-margin-top: 2px; /* Scrolling is rounded to whole pixels. */
   animation: appear 0.3s var(--wait) backwards;
 }
 .verses li:nth-child(even) { --wait: var(--pause); margin-bottom: 0.6rem }

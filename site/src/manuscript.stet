@@ -6,10 +6,22 @@ import widgets/toasts
 import ./poem { Line }
 
 // The line that accepts a bribe doesn't wait, since the couplet after it arrives at the same time.
-pub view Verses(lines: [Line], title: Str, is_finished: Bool, acceptance: Str? = none) {
+// `finale_id` goes on the first line of the last two couplets.
+pub view Verses(
+  lines: [Line],
+  title: Str,
+  is_finished: Bool,
+  acceptance: Str? = none,
+  finale_id: HtmlName? = none,
+) {
   <ol class="verses" class.finished={is_finished}>
-    for line in lines key line.text {
-      <li class.hasty={line.text == acceptance}><Verse line={line} title={title}/></li>
+    for at, line in lines key line.text {
+      <li
+        id={if at == lines.size - 4 { finale_id } else { none }}
+        class.hasty={line.text == acceptance}
+      >
+        <Verse line={line} title={title}/>
+      </li>
     }
   </ol>
 }

@@ -66,14 +66,16 @@ view Audience(official: Official, deal: Int?, edition: Edition, is_bargain: Bool
 
   fn speak(plea: Ending) {
     if not @can_speak { return }
-    @steady.hold()
     @said = transcript.after_speaking(@talk, plea)
     if @talk.outcome() is some(:gave(gift)) {
       seal: Official? = if seals.is_earned_by(@talk) { official } else { none }
       satchel.keep(Keepsake { gift, lines: @lines }, seal)
     }
 
-    if @talk.outcome() is none { focus_field() }
+    if @talk.outcome() is none {
+      @steady.hold()
+      focus_field()
+    }
   }
 
   fn take_back() { @said = transcript.after_taking_back(@talk) }
@@ -102,6 +104,7 @@ view Audience(official: Official, deal: Int?, edition: Edition, is_bargain: Bool
             title={official.title}
             is_finished={@talk.outcome() is not none}
             acceptance={official.script().bribery.official}
+            finale_id="finale"
           />
         </div>
         if @talk.outcome() is some(outcome) {

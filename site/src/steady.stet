@@ -17,7 +17,7 @@ pub helper steady_words(talk: Conversation) {
     @sheet_height = none
   }
 
-  // Call this just before a word is spoken.
+  // Call this for a word that doesn't end the conversation, before its couplet is drawn.
   pub action hold() {
     restart if running
 
@@ -27,7 +27,7 @@ pub helper steady_words(talk: Conversation) {
 
     // The sheet can still grow, as when the bribe's sentence needs another line.
     await next_draw()
-    if not @is_over { window.scroll_by(0, box_of(".rhyme-book").y - before.y) }
+    window.scroll_by(0, box_of(".rhyme-book").y - before.y)
 
     // A phone that's turned round needs a sheet of another height.
     width = Window.size().0

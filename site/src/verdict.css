@@ -8,6 +8,7 @@
   border-radius: 0.6rem;
   background: #ebdfc3;
   animation: stamp 0.4s calc(var(--pause) * 3.4) var(--bounce) backwards;
+  scroll-margin-bottom: 2rem; /* It's scrolled to while it waits, and is smaller than it will be. */
 }
 .verdict.won { background: #fadd8c }
 #verdict:focus-visible { outline: none }

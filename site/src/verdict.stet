@@ -17,7 +17,7 @@ pub view Verdict(official: Official, is_bargain: Bool, outcome: Outcome, lines: 
     class="verdict"
     class.won={outcome.is_win()}
     tabindex="-1"
-    on.mount={Window.focus("verdict")}
+    on.mount={show_ending()}
   >
     <div class="announcement">
       <h2>{headline}</h2>
@@ -51,6 +51,13 @@ pub view Verdict(official: Official, is_bargain: Bool, outcome: Outcome, lines: 
       title={official.title}
     />
   </div>
+}
+
+// The poem's last two couplets are scrolled to last, so they win if there isn't room for it all.
+fn show_ending() {
+  Window.focus("verdict")
+  Window.scroll_into_view("verdict")
+  Window.scroll_into_view("finale")
 }
 
 fn announce(outcome: Outcome, title: Str, lacks_gift: Bool) -> (Text, Text) {
