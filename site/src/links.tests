@@ -1,7 +1,9 @@
 // What a meeting says about a link that it can't wholly read.
 import test_tabs { BrowserTab, css, open_tab }
 
-import ./playing { enter, poem_endings, words_in }
+import ./officials { Official }
+import ./playing { enter, open_phone, open_with, poem_endings, words_in }
+import ./sounds { Gift }
 
 with test_tabs
 
@@ -39,4 +41,87 @@ test "a whole link has no notice, even with something extra" {
     "/meet/judge?deal=7&edition=second&said=",
   )
   expect not has_notice(open_tab(address))
+}
+
+fn tap_a_word(tab: BrowserTab) {
+  tab.click(css(".tile:enabled", text: tab.texts(css(".tile:enabled"))[0]))
+}
+
+fn puzzle_and_poem(tab: BrowserTab) -> Text {
+  "{words_in(tab, ".eyebrow")} {dealt(tab)} {poem_endings(tab)}"
+}
+
+test "whichever part of a link is spoiled, and however, it says so and saves nothing" {
+  set_time_limit(120s)
+  tab = open_tab("/{each("meet", "bargain")}/gatekeeper")
+  path = tab.address()
+  for query in ["deal=7*", "deal=7&edition=second*", "said=knee.ee*", "said=knee.ee*-three.ee"] {
+    tab.visit("{path}?{query.replace("*", "")}")
+    expect not has_notice(tab)
+    for stray in [".", ")", "%20", "%E2%80", "-"] {
+      tab.visit("{path}?{query.replace("*", stray)}")
+      expect has_notice(tab)
+    }
+  }
+
+  for query in [
+    "deal=", "deal=7&edition=", "deal=7&edition=sec", "said=knee", "said=knee.ee-knee.ee",
+  ] {
+    tab.visit("{path}?{query}")
+    expect has_notice(tab)
+  }
+
+  expect tab.stored_keys(:local) == [] and tab.stored_keys(:unsent) == []
+}
+
+type Move = say | take_back | start_over | deal
+
+test "any move ends the notice, and leaves a link that opens the same puzzle without one" {
+  set_time_limit(120s)
+  query = each("deal=7.&said=knee.ee", "deal=1&edition=second.&said=knee.ee", "said=knee.ee-tea")
+  tab = open_tab("/meet/gatekeeper?{query}")
+  words = dealt(tab)
+  expect has_notice(tab)
+  move = each(Move.all)
+  match move {
+    :say => tap_a_word(tab)
+    :take_back => tab.click("Take it back")
+    :start_over => tab.click("Start over")
+    :deal => tab.click("Deal new words")
+  }
+
+  expect not has_notice(tab) and (dealt(tab) == words or move == :deal)
+  shown = puzzle_and_poem(tab)
+  tab.reload()
+  expect not has_notice(tab) and puzzle_and_poem(tab) == shown
+}
+
+test "a hint or a refused word leaves the notice up" {
+  tab = open_tab("/meet/gatekeeper?deal=7.")
+  tab.click("Hint")
+  enter(tab, "orange")
+  expect has_notice(tab)
+}
+
+test "no link that the page makes gets the notice, at any point in any kind of deal" {
+  set_time_limit(120s)
+  (official, kind) = (each(Official.gatekeeper, Official.mayor), each("meet", "bargain"))
+  tab = open_with(Gift.all, "/{kind}/{official.name}")
+  for _ in 0..2 {
+    loop {
+      tab.reload()
+      expect not has_notice(tab)
+      if tab.count(css(".verdict")) > 0 { break }
+      tap_a_word(tab)
+    }
+
+    tab.click("Deal new words")
+  }
+}
+
+test "on a phone, the notice is on the screen and above the poem, even if that's finished" {
+  set_time_limit(120s)
+  tab = open_phone(360, 400, each("{won}.", "{won}-coat.oat"))
+  box = tab.bounding_box(css("p", text: notice))
+  expect 0.0 <= box.y and box.y + box.height <= min(400.0, tab.bounding_box(css("#poem")).y)
 }

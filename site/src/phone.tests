@@ -63,6 +63,15 @@ test "tapping a word after a hint moves none" {
   expect words_in(tab, ".hint") == ""
 }
 
+test "tapping a word that ends a link's notice moves none" {
+  set_time_limit(120s)
+  tab = open_phone(390, each(664, 1600), "/meet/gatekeeper?deal=7.")
+  scroll_to(tab, far)
+  expect tab.has_text(css("main"), "Part of this link")
+  tap_still(tab, "Say tea, to rhyme with key")
+  expect not tab.has_text(css("main"), "Part of this link")
+}
+
 fn is_on_screen(box: BoundingBox, height: Int) -> Bool {
   0.0 <= box.y and box.y + box.height <= F64(height)
 }
