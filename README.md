@@ -29,6 +29,7 @@ Type one of your words, or tap it. It drops into a line of verse, and the offici
 - The Gatekeeper's verse has a **second edition**, which adds TREE, BEE, SEA, BOAT and VOTE to his twelve words. A new rematch draws twelve of the seventeen and a new bargain eleven, and their links have `edition=second`. A link without that is dealt from the original twelve, as it always was, and his first deal and first bargain keep their words.
 - The **anthology** keeps each of the 16 gifts in your browser, with the latest poem that got it. A conversation is kept in the page's address, so you can reload it or send it to a friend.
 - **Opening a link** never changes your anthology. If a conversation ends in a gift that your anthology lacks, the verdict names it, says that it isn't yours yet, and offers the same deal from the start. Saying the last line yourself earns the gift, however the earlier lines got there. A copied poem is in its speaker's voice, title and all, whoever copies it.
+- If a link's deal or edition **can't be read**, it opens as if it had none, and its poem stops before the first word that can't be said. A notice above the poem says so, until you say a word, take one back, start over or open another deal. That also drops the unread part from the address. An empty `deal=` or `edition=`, or a hyphen after the last word, counts as unread. Anything extra, such as a tracking tag, doesn't.
 - The anthology is **saved twice**. Whenever you're given a gift, even one that you have, all of it goes into both copies, and either is then enough. A copy that a crash, damage or an older version has left behind stays so until your next gift. So does one that's saved just after a crash, in the moment before the browser has put back what was lost.
 - If something is saved but **no copy can be read**, the anthology says so until another gift is saved. You can still play, and the unread text is kept in the browser's storage, under keys with ".unread" in them.
 
@@ -76,6 +77,7 @@ These hold for every deal of words, bargains included, and every way of playing.
 | Once a hint says that you can't win, no word wins or makes a win possible again. | advice.stet |
 | Given the same deal, the words kept in the address bring back the same conversation, replies and all. | transcript.stet |
 | Saying a word adds just its couplet, or nothing if it can't be said. Taking it back restores the conversation as it was. | transcript.stet |
+| A link's words count as all read just when they're exactly the ones that you say in its poem. Those that are written after saying a word or taking one back always are. | transcript.stet |
 | A poem is its greeting and then each couplet's prepared lines, in order, with the bribe's couplet just before a bought word. A finished one closes with its gift's farewell, or with the dismissal if there's no gift. | poem.stet |
 | Whether you type a word or tap it, you're offered just the sounds in which you may say it. | typing.stet, stock.stet |
 | A word only counts as not dealt if it's one of the official's rhymes and nobody holds it. None of their rhymes counts as unknown. | typing.stet |
@@ -92,6 +94,7 @@ The proofs stop in these places:
 - **The screens.** Only the last rule is about them, along with the compiler's check that they save through `satchel.keep` alone. No proof says what a screen draws, or what it passes to the rules. So these are only tested:
   - A word is only spoken when you type or tap it, and never by opening a link.
   - A deal is drawn from the edition that its link names.
+  - A link gets the notice just when its deal, its edition or a word wasn't read, and any move ends that.
   - A bargain needs the coveted gift.
   - Hint is off after a gift, when it could name a word that can't be said.
 - **Saving.** No proof says what reaches the browser's storage. These are only tested:

@@ -78,7 +78,12 @@ type Move = say | take_back | start_over | deal
 
 test "any move ends the notice, and leaves a link that opens the same puzzle without one" {
   set_time_limit(120s)
-  query = each("deal=7.&said=knee.ee", "deal=1&edition=second.&said=knee.ee", "said=knee.ee-tea")
+  query = each(
+    "deal=7.&said=knee.ee",
+    "deal=1&edition=second.&said=knee.ee",
+    "deal=1&edition=&said=knee.ee",
+    "said=knee.ee-tea",
+  )
   tab = open_tab("/meet/gatekeeper?{query}")
   words = dealt(tab)
   expect has_notice(tab)

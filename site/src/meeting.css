@@ -42,6 +42,15 @@
 .manuscript h1 { margin: 0; font-size: 1.9rem; line-height: 1.15 }
 .predicament { margin: 0.2rem 0 0; font-style: italic; color: var(--faded); text-wrap: balance }
 .sheet { display: flex; flex-direction: column; flex-grow: 1 }
+#garbled {
+  margin: 0.2rem 0 0.6rem;
+  padding: 0.35rem 0.6rem;
+  border-radius: 0.4rem;
+  background: #ffd9d2;
+  line-height: 1.3;
+  text-align: center;
+  scroll-margin-block: 1rem;
+}
 
 @media (max-width: 1000px) {
   .meeting { display: flex; flex-direction: column; max-width: 42rem; padding-inline: 0.5rem }

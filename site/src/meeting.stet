@@ -24,28 +24,33 @@ import ./winnings { Keepsake }
 
 const rematch_count = 99_999
 
-// A link that names no edition is dealt from the first, as it was before there were others.
+// The deal and the edition are kept as text, so that a move can drop one that can't be read.
 view Meeting(
   official: Official,
-  deal: Int?,
-  edition: Edition = :first,
+  edit deal: Text?,
+  edit edition: Text?,
   edit said: Text = "",
 ) at "/meet/{official}" in Frame {
-  <Audience official={official} deal={deal} edition={edition} is_bargain={false} said={edit @said}/>
+  <Audience official={official} is_bargain={false} deal={edit @deal} edition={edit @edition} said={edit @said}/>
 }
 
 view Bargain(
   official: Official,
-  deal: Int?,
-  edition: Edition = :first,
+  edit deal: Text?,
+  edit edition: Text?,
   edit said: Text = "",
 ) at "/bargain/{official}" in Frame {
-  <Audience official={official} deal={deal} edition={edition} is_bargain={true} said={edit @said}/>
+  <Audience official={official} is_bargain={true} deal={edit @deal} edition={edit @edition} said={edit @said}/>
 }
 
-view Audience(official: Official, deal: Int?, edition: Edition, is_bargain: Bool, edit said: Text) {
-  live encounter = if deal is some(number) {
-    rematch.numbered(official, number, is_bargain: is_bargain, edition: edition)
+view Audience(official: Official, is_bargain: Bool, edit deal: Text?, edit edition: Text?, edit said: Text) {
+  live deal_number = @deal?.to_int()
+  live named_edition = Edition.from_name(@edition else "")
+  live is_rematch = @deal_number is not none
+
+  // A link that names no edition is dealt from the first, as it was before there were others.
+  live encounter = if @deal_number is some(number) {
+    rematch.numbered(official, number, is_bargain: is_bargain, edition: @named_edition else :first)
   } else if is_bargain {
     official.first_bargain()
   } else {
@@ -57,6 +62,11 @@ view Audience(official: Official, deal: Int?, edition: Edition, is_bargain: Bool
   live can_speak = not is_bargain or satchel.contents.has(official.covets)
   live steady = steady_words(@talk)
 
+  // A parameter is none if it's empty too, so only the query tells whether the link has one.
+  live is_garbled = (router.query("deal") is not none and @deal_number is none)
+    or (router.query("edition") is not none and @named_edition is none)
+    or transcript.leaves_out(@talk, @said)
+
   // In a narrow window the poem scrolls. It's laid out from the bottom, so 0 is its latest line.
   task show_latest_line {
     restart on @talk
@@ -64,9 +74,16 @@ view Audience(official: Official, deal: Int?, edition: Edition, is_bargain: Bool
     Window.scroll("poem", 0, 0)
   }
 
+  // Each move drops whatever couldn't be read, so that the page's own links are always whole.
+  fn move_to(words: Str) {
+    @said = words
+    if @deal_number is none { @deal = none }
+    if @named_edition is none { @edition = none }
+  }
+
   fn speak(plea: Ending) {
     if not @can_speak { return }
-    @said = transcript.after_speaking(@talk, plea)
+    move_to(transcript.after_speaking(@talk, plea))
     if @talk.outcome() is some(:gave(gift)) {
       seal: Official? = if seals.is_earned_by(@talk) { official } else { none }
       satchel.keep(Keepsake { gift, lines: @lines }, seal)
@@ -78,18 +95,18 @@ view Audience(official: Official, deal: Int?, edition: Edition, is_bargain: Bool
     }
   }
 
-  fn take_back() { @said = transcript.after_taking_back(@talk) }
+  fn take_back() { move_to(transcript.after_taking_back(@talk)) }
 
   <title>"The {official.title} · Cornered by a Rhyme"</title>
   <main class="meeting" class.bargain={is_bargain}>
     <Stage official={official} talk={@talk}/>
-    <Lesson official={official} is_bargain={is_bargain} is_rematch={deal is not none}/>
+    <Lesson official={official} is_bargain={is_bargain} is_rematch={@is_rematch}/>
     <section class="paper manuscript" aria-label="The poem">
       <header>
         <p class="eyebrow">
           {official.place}
-          if is_bargain { " · Hard bargain" } else if deal is not none { " · Rematch" }
-          if deal is some(number) { " {number}" }
+          if is_bargain { " · Hard bargain" } else if @is_rematch { " · Rematch" }
+          if @deal_number is some(number) { " {number}" }
         </p>
         <h1>"The {official.title}"</h1>
         <p class="predicament">{official.script().predicament}</p>
@@ -98,6 +115,7 @@ view Audience(official: Official, deal: Int?, edition: Edition, is_bargain: Bool
         class="sheet"
         style.min-height={if @steady.sheet_height is some(height) { "{height}px" }}
       >
+        if @is_garbled { <GarbledLink/> }
         <div id="poem" role="log" class.ongoing={@talk.outcome() is none}>
           <Verses
             lines={@lines}
@@ -113,7 +131,7 @@ view Audience(official: Official, deal: Int?, edition: Edition, is_bargain: Bool
             is_bargain={is_bargain}
             outcome={outcome}
             lines={@lines}
-            on.retry={@said = ""}
+            on.retry={move_to("")}
           />
         } else if @can_speak {
           <Composer official={official} talk={@talk} on.speak={speak(value)}/>
@@ -125,13 +143,25 @@ view Audience(official: Official, deal: Int?, edition: Edition, is_bargain: Bool
           talk={@talk}
           can_speak={@can_speak}
           on.take_back={take_back()}
-          on.start_over={@said = ""}
+          on.start_over={move_to("")}
         />
       </div>
     </section>
     <RhymeBook official={official} talk={@talk} can_speak={@can_speak} on.speak={speak(value)}/>
-    <Deals official={official} is_bargain={is_bargain} is_rematch={deal is not none}/>
+    <Deals official={official} is_bargain={is_bargain} is_rematch={@is_rematch}/>
   </main>
+}
+
+view GarbledLink() {
+  // This waits for a finished poem to scroll to its ending, which could hide the notice.
+  task come_into_view {
+    await next_draw()
+    Window.scroll_into_view("garbled")
+  }
+
+  <p id="garbled" role="alert">
+    "Part of this link couldn’t be read, so this may not be the puzzle or poem that you were sent."
+  </p>
 }
 
 view Lesson(official: Official, is_bargain: Bool, is_rematch: Bool) {

@@ -120,6 +120,7 @@ test "however a typed word ends a conversation, the ending comes into view" {
   for (address, word) in [
     ("/meet/gatekeeper?said=tea.ee-quay.ee-knee.ee", "three"),
     ("/meet/gatekeeper?said=coat.oat", "throat"),
+    ("/meet/gatekeeper?deal=7.&said=coat.oat", "throat"),
     ("/meet/gatekeeper?said=knee.ee-three.ee-quay.ee", "coat"),
     ("/bargain/ferrywoman?said=guide.ide-tide.ide-cried.ide", "wide"),
   ] {

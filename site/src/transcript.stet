@@ -43,6 +43,17 @@ pub proof fn reads_back(talk: Conversation) {
   only_reading(talk, replay(talk.encounter, text), text)
 }
 
+// Whether the text has more words than the conversation that was replayed from it.
+pub fn leaves_out(talk: Conversation, text: Str) -> Bool {
+  not text.is_empty() and text.split('-').list().size > talk.couplets.size
+}
+
+// Nothing is reported as left out just when the text is the poem's words, all of them and in order.
+pub proof fn misses_nothing(encounter: Encounter, text: Str) {
+  spec talk = replay(encounter, text)
+  claim leaves_out(talk, text) == not spells(text, talk.pleas())
+}
+
 // How the page speaks. Replaying this adds one couplet, or nothing if the plea can't be said.
 pub fn after_speaking(talk: Conversation, plea: Ending) -> Text {
   spec couplets = replay(talk.encounter, result).couplets
@@ -50,6 +61,13 @@ pub fn after_speaking(talk: Conversation, plea: Ending) -> Text {
     couplets.last() is some(last) and last.plea == plea and couplets == talk.couplets + [last]
   } else {
     couplets == talk.couplets
+  }
+
+  claim not leaves_out(replay(talk.encounter, result), result)
+
+  if talk.outcome() is not none or not talk.open_pleas().has(plea) {
+    proof reads_back(talk)
+    return write(talk.pleas())
   }
 
   text = write(talk.pleas() + [plea])
@@ -60,6 +78,7 @@ pub fn after_speaking(talk: Conversation, plea: Ending) -> Text {
 // How the page goes back. Replaying this restores the conversation from before the last couplet.
 pub fn after_taking_back(talk: Conversation) -> Text {
   claim replay(talk.encounter, result).couplets == talk.couplets[..max(talk.couplets.size - 1, 0)]
+  claim not leaves_out(replay(talk.encounter, result), result)
 
   var earlier = copy talk
   earlier.take_back()
