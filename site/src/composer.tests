@@ -21,6 +21,25 @@ test "a word can be typed as the speech bubbles write it, or in quotes" {
   expect poem_endings(tab) == "late gate tea fee"
 }
 
+test "a word can be typed with an emoji, in either of its forms" {
+  tab = open_tab("/meet/gatekeeper")
+  enter(tab, each("tea\u{2764}\u{fe0f}", "tea\u{203c}\u{fe0f}", "tea\u{2764}", "tea👍"))
+  expect poem_endings(tab) == "late gate tea fee" and words_in(tab, ".breath") == "3 breaths left"
+}
+
+test "an emoji changes no refusal, but a digit does" {
+  choose = "Choose one of your own words, or a shared one."
+  tab = open_tab("/meet/gatekeeper")
+  for (typed, complaint) in [
+    ("tree\u{2764}\u{fe0f}", "TREE wasn’t dealt this time. {choose}"),
+    ("\u{2764}\u{fe0f}", "Type the word that you want your line to end on."),
+    ("tea2", "You have no line for TEA2. {choose}"),
+  ] {
+    enter(tab, typed)
+    expect words_in(tab, ".complaint") == complaint
+  }
+}
+
 test "a word that can't be said is explained, and adds no line" {
   (word, complaint) = each(
     ("tea", "TEA is spent. Nobody may end on the same word twice."),
