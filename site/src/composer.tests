@@ -27,6 +27,15 @@ test "a word can be typed with an emoji, in either of its forms" {
   expect poem_endings(tab) == "late gate tea fee" and words_in(tab, ".breath") == "3 breaths left"
 }
 
+test "the field has room for as many of the longest emoji as of full stops" {
+  kiss = "👩🏻\u{200d}\u{2764}\u{fe0f}\u{200d}💋\u{200d}👨🏿"
+  tab = open_tab("/meet/gatekeeper")
+  tab.paste("Your ending", each(".", kiss).repeat(21) + "tea")
+  expect tab.value("Your ending").ends_with("tea")
+  tab.click("Say it")
+  expect poem_endings(tab) == "late gate tea fee"
+}
+
 test "an emoji changes no refusal, but a digit does" {
   choose = "Choose one of your own words, or a shared one."
   tab = open_tab("/meet/gatekeeper")

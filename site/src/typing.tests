@@ -22,6 +22,37 @@ test "any punctuation or space round a word is ignored, and no letter or digit i
   }
 }
 
+// An emoji as it is, as text, as a picture, on a keycap, with a skin tone, joined, and as a flag.
+fn forms_of(emoji: Char) -> List<Text> {
+  [
+    "{emoji}",
+    "{emoji}\u{fe0e}",
+    "{emoji}\u{fe0f}",
+    "{emoji}\u{20e3}",
+    "{emoji}\u{fe0f}\u{20e3}",
+    "{emoji}\u{1f3fd}",
+    "{emoji}\u{fe0f}\u{200d}\u{2642}\u{fe0f}",
+    "{emoji}\u{e0067}\u{e0062}\u{e0065}\u{e006e}\u{e0067}\u{e007f}",
+  ]
+}
+
+test "no emoji or part of one makes a difference, in any form, unless it's a letter or a digit" {
+  set_time_limit(120s)
+  ranges = unicode.property_ranges(each("Emoji", "Emoji_Component")) else panic("no such property")
+  for range in ranges.chunks(2) {
+    for code in range[0]..=range[1] {
+      emoji = Char.of(u32(code)) else panic("not a character")
+      left = if unicode.is_letter(emoji) or unicode.is_digit(emoji) { "{emoji}" } else { "" }
+      for form in forms_of(emoji) {
+        expect tidy("{form}te{form}a{form}") == "{left}te{left}a{left}"
+      }
+    }
+  }
+}
+
+// An accent still makes another word, even when it's a character of its own.
+expect tidy("te\u{301}a") != "tea"
+
 table opening_endings(official: Official) -> List<Text> {
   :gatekeeper => ["late", "gate"]
   :ferrywoman => ["stare", "there"]
