@@ -20,6 +20,7 @@ Type one of your words, or tap it. It drops into a line of verse, and the offici
 
 - Each sound has a **last resort**, which the official says when nothing else rhymes. A gold one, such as KEY, wins. Any other ends the conversation with a booby prize, such as a goat. You can't say a last resort yourself.
 - Each couplet costs a **breath**, and you have exactly as many as the best play needs. You also lose if you have no word left that you may say. A word that's refused costs nothing. The opening couplet costs no breath, but its endings are spent.
+- Capitals, punctuation and emoji make no difference to a typed word. An emoji that's also a letter or a digit counts as one.
 - A deal needn't use every word of an official's verse. One that sits out is refused as **not dealt this time**, and a bribe can't buy it.
 - A word marked ⇅, such as BOW, has **two sounds**. Saying it either way spends both.
 - The Judge and the Mayor won't hear the same sound in two couplets running.
@@ -102,7 +103,7 @@ The proofs stop in these places:
   - The gift that's kept is the one that you were given.
   - A bargain's prize seals the right door, and nothing else earns a seal.
   - Either copy of the seals is enough.
-- **Typing.** Picking the word out of what you type is only tested, and fails with some emoji (REVIEWS.md, bug 2). A refusal's wording is only tested too. So is its reason, apart from the rule on words that aren't dealt.
+- **Typing.** Picking the word out of what you type is only tested. A refusal's wording is only tested too. So is its reason, apart from the rule on words that aren't dealt.
 - **What's taken as given.** That's the verse, its stored sounds, which gifts are prizes, and the limits of four and six breaths.
 - **Panics and endless loops.** A rule only covers work that finishes. Replaying any list of words from an address, and playing by the hints, are proved to finish without a panic, given enough stack and memory. So is dealing, provided that the first deal and the first bargain pass their checks. Writing out a poem isn't.
 
@@ -117,7 +118,7 @@ On all of the verse:
 
 - Every opening, bribing and closing couplet rhymes, and every word is in just those of its official's families that it rhymes with. Both are checked against dictionary.tests, so a new ending has to be added there too.
 - Each prepared line ends on the word that drops into it, and no fixed line shares its ending with another line of that official's.
-- Every word can be typed, whatever its capitals and punctuation. Each gift belongs to one official, and the prizes are those that the predicaments name.
+- Every word can be typed, whatever its capitals and punctuation. No emoji makes a difference, in any of its forms, unless it's also a letter or a digit. Each gift belongs to one official, and the prizes are those that the predicaments name.
 - A link to each gift calls it yours just when your anthology has it, and changes nothing that's saved.
 - The six first deals and the six first bargains can be won, and only the Judge and the Mayor bar repeats.
 - A bargain can be spoken in just when the anthology has its gift.

@@ -6,6 +6,9 @@ import ./poem
 import ./sounds { Ending }
 import ./typing
 
+// That's 24 characters of any kind, since a browser counts the longest emoji as 15.
+const field_length = 24 * 15
+
 // On a phone, taking the focus would cover the words with a keyboard.
 pub fn focus_field() {
   if not Window.matches_media("(pointer: coarse)") { Window.focus("ending") }
@@ -65,7 +68,7 @@ pub view Composer(official: Official, talk: Conversation, on.speak: Ending) {
         autocomplete="off"
         autocapitalize="none"
         spellcheck="false"
-        maxlength="24"
+        maxlength={field_length}
         value={edit @typed}
         on.input={@complaint = ""}
         on.mount={focus_field()}

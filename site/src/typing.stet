@@ -11,15 +11,18 @@ pub type Refusal = spent | barred | officials_only | bribe_used | last_resort | 
 // A word that can be said has one ending for each way of saying it.
 pub type Meaning = nothing | sayable(List<Ending>) | refused(Refusal)
 
-// Capitals, spaces and punctuation make no difference.
+// Capitals, spaces, punctuation and emoji make no difference.
 pub fn tidy(typed: Str) -> Text {
   var word = ""
   for letter in typed.lower_ascii().chars {
-    if unicode.is_word_char(letter) { word.push_char(letter) }
+    if unicode.is_word_char(letter) and not is_emoji_mark(letter) { word.push_char(letter) }
   }
 
   word
 }
+
+// These ask for an emoji as text, as a picture or on a keycap. Unicode classes them with accents.
+fn is_emoji_mark(letter: Char) -> Bool { letter is '\u{fe0e}' | '\u{fe0f}' | '\u{20e3}' }
 
 pub fn meaning_of(word: Str, talk: Conversation, script: Script) -> Meaning {
   // While a conversation goes on, a word is offered in just the sounds that the rules allow.
