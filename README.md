@@ -31,7 +31,7 @@ Type one of your words, or tap it. It drops into a line of verse, and the offici
 - The **anthology** keeps each of the 16 gifts in your browser, with the latest poem that got it. A conversation is kept in the page's address, so you can reload it or send it to a friend.
 - **Opening a link** never changes your anthology. If a conversation ends in a gift that your anthology lacks, the verdict names it, says that it isn't yours yet, and offers the same deal from the start. Saying the last line yourself earns the gift, however the earlier lines got there. A copied poem is in its speaker's voice, title and all, whoever copies it.
 - If a link's deal or edition **can't be read**, it opens as if it had none, and its poem stops before the first word that can't be said. A notice above the poem says so, until you say a word, take one back, start over or open another deal. That also drops the unread part from the address. An empty `deal=` or `edition=`, or a hyphen after the last word, counts as unread. Anything extra, such as a tracking tag, doesn't.
-- The anthology is **saved twice**. Whenever you're given a gift, even one that you have, all of it goes into both copies, and either is then enough. A copy that a crash, damage or an older version has left behind stays so until your next gift. So does one that's saved just after a crash, in the moment before the browser has put back what was lost.
+- The anthology is **saved twice**. Whenever you're given a gift, even one that you have, all of it goes into both copies, and either is then enough.
 - If something is saved but **no copy can be read**, the anthology says so until another gift is saved. You can still play, and the unread text is kept in the browser's storage, under keys with ".unread" in them.
 
 ### Hard bargains
@@ -47,6 +47,13 @@ Each official covets another's booby prize: the Ferrywoman the goat, the Innkeep
 - A bargain's verdict leads on to the next official's bargain. If a link ends in a prize that you have, but you lack the seal, it says so and offers the same bargain from the start.
 - Seals are saved twice, apart from the gifts, so that an older version of the page can't drop them. If no copy can be read, the town says so, and the unread text is kept.
 
+### Known limits
+
+- A copy of the anthology that a crash, damage or an older version has left behind stays so until your next gift. Until then, damage to the other copy can lose what it lacks.
+- After a crash, the browser takes a fraction of a second to put back what was lost. A gift that's won in that moment can leave both copies behind, each with gifts that the other lacks.
+- A poem won in a tab with the old one-copy page may not replace the earlier one.
+- In a window under 360 pixels wide, the Mayor's door is cut off.
+
 ## The rules that it keeps
 
 ### Settled by the owner
@@ -56,6 +63,11 @@ Each official covets another's booby prize: the Ferrywoman the goat, the Innkeep
 - BLOUSE stays, with its American sound.
 - The Gatekeeper is the first lesson, and his rematches may stay easy.
 - The anthology keeps one poem for each gift, the latest.
+- Once a gift is saved, damage to either one copy loses no gift or poem.
+- On a phone, no word moves when one is tapped, until the conversation ends.
+- No link changes what's saved, and the page doesn't guess at what a spoiled one meant.
+- "Start over" needn't be undoable, and the page needn't restore unread saves.
+- A new rematch at the Gatekeeper's has twelve of his seventeen words, and its heading needn't name the edition.
 
 ### Proved
 

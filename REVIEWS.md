@@ -1,5 +1,7 @@
 # Reviews
 
+Bugs 1 to 4 have since been fixed. Bugs 5 and 6 are among README.md's known limits, and the owner's answers to the questions are there too.
+
 ## 2027-01-08, at fd1c1c5
 
 Two bugs, both seen on the built site in Chromium. None was found in the rules of play.
