@@ -276,3 +276,19 @@ test "a copy that couldn't be mended for want of room is mended by the next gift
 
   expect_in_each_copy(tab, [:goat])
 }
+
+test "a tab that missed a newer poem doesn't bring back the old one from a damaged copy" {
+  set_time_limit(120s)
+  elsewhere = open_blank_tab(browser: "elsewhere")
+  play(elsewhere, [:slower_goat])
+  tab = open_blank_tab()
+  play(tab, [:goat])
+  for place in Place.all {
+    tab.store(place.area, place.slot, elsewhere.stored(place.area, place.slot), is_heard: false)
+  }
+
+  cut_short(tab, each(Place.all))
+  tab.click("Start over")
+  enter(tab, Win.key.words)
+  expect_in_each_copy(tab, [:key, :slower_goat])
+}

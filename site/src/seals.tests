@@ -143,3 +143,12 @@ test "a link to a bargain whose prize I have says that the seal is still to be e
   tab.click("Say read, to rhyme with bed")
   expect tab.is_visible("On to the Clerk") and sealed(tab) == "The Innkeeper"
 }
+
+test "a tab that missed a seal puts it in both copies with its next gift" {
+  tab = open_tab("/meet/gatekeeper")
+  copies = [(TabStorageArea.unsent, "seals"), (TabStorageArea.local, "spare-seals")]
+  (area, key) = each(copies)
+  tab.store(area, key, `{"bribed":["innkeeper"]}`, is_heard: false)
+  enter(tab, "coat throat")
+  expect copies.all(((place, name)) => (tab.stored(place, name) else "").contains("innkeeper"))
+}
