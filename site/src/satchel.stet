@@ -17,7 +17,13 @@ live original =
 live lasting_seals = storage.slot("seals", Seals(), area: :unsent)
 live spare_seals = storage.slot("spare-seals", Seals(), shows_notice: false)
 
-pub live contents = @original.value.updated_by(@lasting.value)
+// An open tab still remembers a copy that has been damaged, but its poems may be out of date.
+pub live contents = if @lasting.is_unreadable {
+  @lasting.value.updated_by(@original.value)
+} else {
+  @original.value.updated_by(@lasting.value)
+}
+
 pub live bribed = @lasting_seals.value.list() + @spare_seals.value.list()
 
 // Whether something is saved, but no copy of it can be read.
@@ -58,6 +64,9 @@ pub fn keep(keepsake: Keepsake, seal: Official?) {
   // A tab in the browser's back cache doesn't hear what other tabs save.
   @lasting.read_again()
   @original.read_again()
+  @lasting_seals.read_again()
+  @spare_seals.read_again()
+
   @was_unreadable = @is_unreadable
   @were_seals_unreadable = @are_seals_unreadable
 
