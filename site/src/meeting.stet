@@ -31,7 +31,13 @@ view Meeting(
   edit edition: Text?,
   edit said: Text = "",
 ) at "/meet/{official}" in Frame {
-  <Audience official={official} is_bargain={false} deal={edit @deal} edition={edit @edition} said={edit @said}/>
+  <Audience
+    official={official}
+    is_bargain={false}
+    deal={edit @deal}
+    edition={edit @edition}
+    said={edit @said}
+  />
 }
 
 view Bargain(
@@ -40,10 +46,22 @@ view Bargain(
   edit edition: Text?,
   edit said: Text = "",
 ) at "/bargain/{official}" in Frame {
-  <Audience official={official} is_bargain={true} deal={edit @deal} edition={edit @edition} said={edit @said}/>
+  <Audience
+    official={official}
+    is_bargain={true}
+    deal={edit @deal}
+    edition={edit @edition}
+    said={edit @said}
+  />
 }
 
-view Audience(official: Official, is_bargain: Bool, edit deal: Text?, edit edition: Text?, edit said: Text) {
+view Audience(
+  official: Official,
+  is_bargain: Bool,
+  edit deal: Text?,
+  edit edition: Text?,
+  edit said: Text,
+) {
   live deal_number = @deal?.to_int()
   live named_edition = Edition.from_name(@edition else "")
   live is_rematch = @deal_number is not none
