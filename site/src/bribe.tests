@@ -180,3 +180,11 @@ test "a bargain that I can't speak in can still be dealt anew and taken back" {
   tab.click(each("Take it back", "Start over", "Deal new words"))
   expect is_silenced(tab) and tab.count(css(".verses li")) < 6
 }
+
+test "an unused bribe says what it buys, until the conversation is over" {
+  tab = open_with([:cows], "/bargain/gatekeeper")
+  expect words_in(tab, ".bribe p") == "You hold the bribe. It buys one word tagged BUY."
+  enter(tab, "quay decree fee coat")
+  expect tab.is_visible("Out of breath")
+  expect words_in(tab, ".bribe p") == "You hold the bribe. There’s nothing to buy now."
+}

@@ -130,3 +130,20 @@ test "on a phone, the notice is on the screen and above the poem, even if that's
   box = tab.bounding_box(css("p", text: notice))
   expect 0.0 <= box.y and box.y + box.height <= min(400.0, tab.bounding_box(css("#poem")).y)
 }
+
+test "an edition with no deal opens the first deal, with no notice, and stays in the address" {
+  tab = open_tab("/meet/gatekeeper?edition=second")
+  expect not has_notice(tab) and dealt(tab) == dealt(open_tab("/meet/gatekeeper"))
+  enter(tab, "tea")
+  expect poem_endings(tab) == "late gate tea fee"
+  expect tab.address() == "/meet/gatekeeper?edition=second&said=tea.ee"
+}
+
+test "a link may pad its deal with zeros and name the first edition, and a move keeps both" {
+  tab = open_tab("/meet/gatekeeper?deal=007&edition=first")
+  expect not has_notice(tab) and words_in(tab, ".eyebrow") == "The Town Gate · Rematch 7"
+  expect dealt(tab) == dealt(open_tab("/meet/gatekeeper?deal=7"))
+  enter(tab, "knee")
+  expect poem_endings(tab) == "late gate knee brie"
+  expect tab.address() == "/meet/gatekeeper?deal=007&edition=first&said=knee.ee"
+}

@@ -172,3 +172,45 @@ test "each line says who spoke it" {
   enter(tab, "news")
   expect words_in(tab, ".verses .speaker") == "Judge You You Judge"
 }
+
+test "a meeting has its official's title, and says above the poem which kind of deal it is" {
+  (address, eyebrow) = each(
+    ("/meet/judge", "The Court of Petty Sessions"),
+    ("/meet/judge?deal=7", "The Court of Petty Sessions · Rematch 7"),
+    ("/bargain/judge", "The Court of Petty Sessions · Hard bargain"),
+    ("/bargain/judge?deal=7", "The Court of Petty Sessions · Hard bargain 7"),
+  )
+  tab = open_tab(address)
+  expect tab.title() == "The Judge · Cornered by a Rhyme" and words_in(tab, ".eyebrow") == eyebrow
+}
+
+test "each kind of deal offers new words, and then its own ways to the others" {
+  bargain = ("The Judge covets the crow. Drive a hard bargain", "/bargain/judge")
+  first_deal = ("Back to the first deal", "/meet/judge")
+  first_bargain = ("Back to the first bargain", "/bargain/judge")
+  offers: List<(Str, List<(Str, Str)>)> = [
+    ("/meet/judge", [bargain]),
+    ("/meet/judge?deal=7", [first_deal, bargain]),
+    ("/bargain/judge", [first_deal]),
+    ("/bargain/judge?deal=7", [first_bargain, first_deal]),
+  ]
+  (address, links) = each(offers)
+  tab = open_tab(address)
+  expect tab.texts(css(".deals > *")) == ["Deal new words"] + links.map(link => "{link.0}")
+  for (label, target) in links { expect tab.attribute(label, "href") == target }
+}
+
+test "the lesson suits the kind of deal, and reminds me of a bar on repeats" {
+  afresh = "The words have been dealt afresh, and you have just enough breath to win."
+  bribe = "A bargain takes one bribe to win. Type or tap a word that’s only the Judge’s, and you "
+    + "buy it with the crow. It still costs a breath, so pick your moment."
+  reminder = "You still can’t use the same sound twice running."
+  (address, lesson) = each(
+    ("/meet/clerk?deal=7", afresh),
+    ("/meet/judge", Official.judge.script().lesson),
+    ("/meet/judge?deal=7", "{afresh} {reminder}"),
+    ("/bargain/judge", "{bribe} {reminder}"),
+    ("/bargain/judge?deal=7", "{bribe} {reminder}"),
+  )
+  expect words_in(open_tab(address), ".lesson") == lesson
+}
