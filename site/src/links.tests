@@ -3,6 +3,7 @@ import test_tabs { BrowserTab, css, open_tab }
 
 import ./officials { Official }
 import ./playing { enter, open_phone, open_with, poem_endings, words_in }
+import ./saves { has_saved_nothing }
 import ./sounds { Gift }
 
 with test_tabs
@@ -71,7 +72,7 @@ test "whichever part of a link is spoiled, and however, it says so and saves not
     expect has_notice(tab)
   }
 
-  expect tab.stored_keys(:local) == [] and tab.stored_keys(:unsent) == []
+  expect has_saved_nothing(tab)
 }
 
 type Move = say | take_back | start_over | deal

@@ -2,6 +2,7 @@
 import json
 import test_tabs { BrowserTab, css, open_blank_tab }
 
+import ./saves { store_at }
 import ./sounds { Gift }
 import ./winnings { Keepsake, Winnings }
 
@@ -22,11 +23,15 @@ pub fn open_phone(width: Int, height: Int, address: Str) -> BrowserTab {
 }
 
 fn blank_tab_with(gifts: [Gift]) -> BrowserTab {
+  tab = open_blank_tab()
+  store_at(tab, :spare_anthology, save_with(gifts))
+  tab
+}
+
+pub fn save_with(gifts: [Gift]) -> Text {
   var mine = Winnings()
   for gift in gifts { mine.add(Keepsake { gift, lines: [] }) }
-  tab = open_blank_tab()
-  tab.store(:local, "winnings", json.encode(mine))
-  tab
+  json.encode(mine)
 }
 
 // Types each of these words, and presses Enter after it.
@@ -34,6 +39,21 @@ pub fn enter(tab: BrowserTab, words: Str) {
   for word in words.words() {
     tab.type("Your ending", word)
     tab.press_in("Your ending", "enter")
+  }
+}
+
+// Quick ways to a gift, each with the endings of its poem.
+pub table Win | address: Str       | words: Str            | endings: Str {
+  goat        | "/meet/gatekeeper" | "coat throat"         | "late gate coat moat throat goat hat that"
+  slower_goat | "/meet/gatekeeper" | "brie coat throat"    | "late gate brie tea coat moat throat goat hat that"
+  key         | "/meet/gatekeeper" | "tea quay knee three" | "late gate tea fee quay brie knee decree three key twice mice"
+  eel         | "/meet/ferrywoman" | "deal meal"           | "stare there deal wheel meal eel sleeve leave"
+}
+
+pub fn play(tab: BrowserTab, wins: [Win]) {
+  for win in wins {
+    tab.visit(win.address)
+    enter(tab, win.words)
   }
 }
 

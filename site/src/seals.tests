@@ -1,12 +1,12 @@
-import test_tabs { BrowserTab, TabStorageArea, css, open_tab }
+import test_tabs { BrowserTab, css, open_tab }
 
-import ./playing { enter, open_with, poem_endings, words_in }
+import ./playing { Win, enter, open_with, poem_endings, words_in }
+import ./saves {
+  Place, anthology_places, has_saved_nothing, old_save, seal_places, store_at, store_in_each,
+  stored_at, warns_of_seals,
+}
 
 with test_tabs
-
-// This is just what the page saved before it had seals.
-const old_save = `{"keepsakes":[{"gift":"goat","lines":[{"speaker":"official","text":"My goat."}]},`
-  + `{"gift":"key","lines":[{"speaker":"official","text":"My key."}]}]}`
 
 const won_bed = "/bargain/innkeeper?said=tweed.eed-bread.ed-said.ed-dead.ed-read.ed"
 
@@ -14,6 +14,10 @@ fn bribe_innkeeper(tab: BrowserTab) {
   tab.visit("/bargain/innkeeper")
   enter(tab, "tweed bread said dead")
   tab.click("Say read, to rhyme with bed")
+}
+
+fn has_innkeepers_seal(tab: BrowserTab, place: Place) -> Bool {
+  stored_at(tab, place) is some(text) and text.contains("innkeeper")
 }
 
 fn sealed(tab: BrowserTab) -> Text {
@@ -32,23 +36,21 @@ test "a bargain's prize earns a seal, which outlasts a reload and a win in the f
 }
 
 test "a seal that couldn't be saved is saved along with the next gift" {
-  tab = open_with([:eel], "/bargain/innkeeper")
+  tab = open_with([:eel], "/")
   tab.set_storage_full(true)
-  enter(tab, "tweed bread said dead")
-  tab.click("Say read, to rhyme with bed")
+  bribe_innkeeper(tab)
   expect tab.is_visible("Your changes couldn't be saved on this device.")
   tab.set_storage_full(false)
   tab.click("Town")
   tab.click("Face the Gatekeeper")
-  enter(tab, "coat throat")
+  enter(tab, Win.goat.words)
   expect sealed(tab) == "The Innkeeper"
 }
 
 test "an open tab saves its seals again after both copies are damaged" {
   tab = open_with([:eel], "/")
   bribe_innkeeper(tab)
-  tab.store(:unsent, "seals", "scribble")
-  tab.store(:local, "spare-seals", "scribble")
+  store_in_each(tab, seal_places, "scribble")
   tab.click("Take it back")
   tab.click("Say read, to rhyme with bed")
   expect sealed(tab) == "The Innkeeper"
@@ -76,15 +78,14 @@ test "a link to a bargain's prize earns nothing, and I can't finish it without t
   expect not tab.is_visible("Your ending") and tab.is_disabled("Say read, to rhyme with bed")
   expect tab.has_text(css(".bribe"), "wants the eel")
   expect sealed(tab) == "" and tab.count(css(".seal")) == 0 and tab.is_visible("Anthology 0/16")
-  expect tab.stored_keys(:local) == [] and tab.stored_keys(:unsent) == []
+  expect has_saved_nothing(tab)
 }
 
 test "an anthology from before the seals keeps its poems, and opens a bargain" {
   tab = open_tab("/")
-  tab.store(:unsent, "anthology", old_save)
-  tab.store(:local, "winnings", old_save)
+  store_in_each(tab, anthology_places, old_save)
   tab.visit("/anthology")
-  expect poem_endings(tab) == "key goat" and sealed(tab) == "" and not warns(tab)
+  expect poem_endings(tab) == "key goat" and sealed(tab) == "" and not warns_of_seals(tab)
   tab.visit("/bargain/ferrywoman")
   enter(tab, "guide")
   expect poem_endings(tab) == "stare there guide side"
@@ -94,29 +95,26 @@ test "a seal outlasts an older page's saving, a crash, or damage to either copy"
   set_time_limit(120s)
   tab = open_with([:eel], "/")
   bribe_innkeeper(tab)
-  tab.store(:unsent, "anthology", old_save)
-  tab.store(:local, "winnings", old_save)
-  (area, key) = each((TabStorageArea.unsent, "seals"), (TabStorageArea.local, "spare-seals"))
-  tab.store(area, key, each(none, some("scribble"), some("\{}")))
-  expect sealed(tab) == "The Innkeeper" and not warns(tab)
+  store_in_each(tab, anthology_places, old_save)
+  place = each(seal_places)
+  store_at(tab, place, each(none, some("scribble"), some("\{}")))
+  expect sealed(tab) == "The Innkeeper" and not warns_of_seals(tab)
 
   // The next gift mends that copy.
   tab.click("Face the Ferrywoman")
-  enter(tab, "deal meal")
-  expect tab.stored(area, key) is some(text) and text.contains("innkeeper")
+  enter(tab, Win.eel.words)
+  expect has_innkeepers_seal(tab, place)
 }
-
-fn warns(tab: BrowserTab) -> Bool { tab.is_visible("Your saved seals couldn’t be read.") }
 
 test "the town says when no copy of the seals can be read, and the next seal destroys neither" {
   set_time_limit(120s)
   tab = open_with([:eel], "/")
   damaged = each("scribble", "\{}", `{"bribed":["dogcatcher"]}`)
-  tab.store(:unsent, "seals", damaged)
-  if each(false, true) { tab.store(:local, "spare-seals", damaged) }
-  expect sealed(tab) == "" and warns(tab)
+  store_at(tab, :lasting_seals, damaged)
+  if each(false, true) { store_at(tab, :spare_seals, damaged) }
+  expect sealed(tab) == "" and warns_of_seals(tab)
   bribe_innkeeper(tab)
-  expect sealed(tab) == "The Innkeeper" and not warns(tab)
+  expect sealed(tab) == "The Innkeeper" and not warns_of_seals(tab)
   expect tab.stored(:unsent, "seals.unread") == damaged
 }
 
@@ -146,9 +144,7 @@ test "a link to a bargain whose prize I have says that the seal is still to be e
 
 test "a tab that missed a seal puts it in both copies with its next gift" {
   tab = open_tab("/meet/gatekeeper")
-  copies = [(TabStorageArea.unsent, "seals"), (TabStorageArea.local, "spare-seals")]
-  (area, key) = each(copies)
-  tab.store(area, key, `{"bribed":["innkeeper"]}`, is_heard: false)
-  enter(tab, "coat throat")
-  expect copies.all(((place, name)) => (tab.stored(place, name) else "").contains("innkeeper"))
+  store_at(tab, each(seal_places), `{"bribed":["innkeeper"]}`, is_heard: false)
+  enter(tab, Win.goat.words)
+  expect seal_places.all(place => has_innkeepers_seal(tab, place))
 }

@@ -2,6 +2,7 @@ import test_tabs { css, open_tab }
 
 import ./officials { Official }
 import ./playing { enter, open_with, poem_endings, words_in }
+import ./saves { store_at }
 
 with test_tabs
 
@@ -73,9 +74,9 @@ test "two tabs that play at once both keep what they win" {
   expect words_in(first, cornered) == "The Gatekeeper The Ferrywoman"
 }
 
-test "saved winnings that can't be read don't stop the game" {
+test "a saved anthology that can't be read doesn't stop the game" {
   tab = open_tab("/meet/gatekeeper")
-  tab.store(:local, "winnings", "scribble")
+  store_at(tab, :spare_anthology, "scribble")
   tab.reload()
   enter(tab, "tea quay knee three")
   tab.visit("/")

@@ -1,9 +1,8 @@
-import json
-import test_tabs { css, open_blank_tab, open_tab }
+import test_tabs { css, open_tab }
 
-import ./playing { enter, poem_endings, words_in }
+import ./playing { enter, open_with, poem_endings, save_with, words_in }
+import ./saves { stored_at }
 import ./sounds { Gift }
-import ./winnings { Keepsake, Winnings }
 
 with test_tabs
 
@@ -72,14 +71,8 @@ test "a link calls its gift mine just when my anthology has it, and changes noth
   (gift, is_mine) = (each(Gift.all), each(false, true))
 
   // The anthology has either this gift alone, or all of the others.
-  var mine = Winnings()
-  for held in Gift.all {
-    if (held == gift) == is_mine { mine.add(Keepsake { gift: held, lines: [] }) }
-  }
-
-  tab = open_blank_tab()
-  tab.store(:local, "winnings", json.encode(mine))
-  tab.visit(link_to(gift))
+  mine = Gift.all.filter(held => (held == gift) == is_mine)
+  tab = open_with(mine, link_to(gift))
   expect words_in(tab, ".announcement h2")
     == if gift.is_prize { "Cornered!" } else { "Fobbed off!" }
   expect tab.has_text(css(".announcement p"), gift.described)
@@ -92,5 +85,5 @@ test "a link calls its gift mine just when my anthology has it, and changes noth
   tab.click(css(".verdict .primary"))
   is_restarted = words_in(tab, ".tile") == dealt and tab.count(css(".verses li")) == 2
   expect is_restarted != (is_mine and gift.is_prize)
-  expect tab.stored(:local, "winnings") == json.encode(mine) and tab.stored_keys(:unsent) == []
+  expect stored_at(tab, :spare_anthology) == save_with(mine) and tab.stored_keys(:unsent) == []
 }
