@@ -48,6 +48,7 @@ pub table Win | address: Str       | words: Str            | endings: Str {
   slower_goat | "/meet/gatekeeper" | "brie coat throat"    | "late gate brie tea coat moat throat goat hat that"
   key         | "/meet/gatekeeper" | "tea quay knee three" | "late gate tea fee quay brie knee decree three key twice mice"
   eel         | "/meet/ferrywoman" | "deal meal"           | "stare there deal wheel meal eel sleeve leave"
+  bribed_ride | "/bargain/ferrywoman" | "guide tide cried wide" | "stare there guide side tide bride cried dyed crew do wide ride wet yet"
 }
 
 pub fn play(tab: BrowserTab, wins: [Win]) {

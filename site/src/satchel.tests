@@ -1,6 +1,6 @@
 import test_tabs { BrowserTab, css, open_blank_tab, open_tab }
 
-import ./playing { Win, enter, play, poem_endings, words_in }
+import ./playing { Win, enter, open_with, play, poem_endings, words_in }
 import ./saves {
   Place, anthology_places, cut_short, old_save, store_at, store_in_each, stored_at, warns_of_gifts,
 }
@@ -250,4 +250,16 @@ test "a tab that missed a newer poem doesn't bring back the old one from a damag
   tab.click("Start over")
   enter(tab, Win.key.words)
   expect_in_each_copy(tab, [:key, :slower_goat])
+}
+
+test "the anthology is saved with its latest gift last, in the form that older pages read" {
+  tab = open_with([:goat, :eel], "/")
+  play(tab, [:goat])
+  for place in anthology_places {
+    text = stored_at(tab, place) else ""
+    expect text.starts_with(
+      `{"keepsakes":[{"gift":"eel","lines":[]},{"gift":"goat","lines":[{"speaker"`
+    )
+    expect text.ends_with(`that, friend, is that."}]}],"flip":true}`)
+  }
 }

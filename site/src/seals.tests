@@ -1,9 +1,9 @@
-import test_tabs { BrowserTab, css, open_tab }
+import test_tabs { BrowserTab, css, open_blank_tab, open_tab }
 
-import ./playing { Win, enter, open_with, poem_endings, words_in }
+import ./playing { Win, enter, open_with, play, poem_endings, words_in }
 import ./saves {
   Place, anthology_places, has_saved_nothing, old_save, seal_places, store_at, store_in_each,
-  stored_at, warns_of_seals,
+  stored_at, warns_of_gifts, warns_of_seals,
 }
 
 with test_tabs
@@ -147,4 +147,52 @@ test "a tab that missed a seal puts it in both copies with its next gift" {
   store_at(tab, each(seal_places), `{"bribed":["innkeeper"]}`, is_heard: false)
   enter(tab, Win.goat.words)
   expect seal_places.all(place => has_innkeepers_seal(tab, place))
+}
+
+test "damage to both copies of the seals leaves the gifts alone, and only a seal ends its warning" {
+  tab = open_blank_tab()
+  play(tab, [:goat, :bribed_ride])
+  store_in_each(tab, seal_places, "scribble")
+  expect sealed(tab) == "" and warns_of_seals(tab)
+  tab.click("Anthology 2/16")
+  expect poem_endings(tab) == "{Win.goat.endings} {Win.bribed_ride.endings}"
+  expect not warns_of_gifts(tab)
+  play(tab, [:eel])
+  expect sealed(tab) == "" and warns_of_seals(tab)
+  play(tab, [:bribed_ride])
+  expect sealed(tab) == "The Ferrywoman" and not warns_of_seals(tab)
+}
+
+test "damage to both copies of the anthology leaves the seals alone" {
+  tab = open_blank_tab()
+  play(tab, [:goat, :bribed_ride])
+  store_in_each(tab, anthology_places, "scribble")
+  tab.visit("/anthology")
+  expect warns_of_gifts(tab) and tab.count(css("article, .held")) == 0
+  expect sealed(tab) == "The Ferrywoman" and words_in(tab, ".seal") == "Bribed"
+  expect not warns_of_seals(tab) and not warns_of_gifts(tab)
+}
+
+test "a seal that couldn't be saved is on its door, and neither ends the warning nor starts it" {
+  (lasting, spare) =
+    each((some("scribble"), some("scribble")), (some("scribble"), none), (none, none))
+  tab = open_with([:goat], "/")
+  store_at(tab, :lasting_seals, lasting)
+  store_at(tab, :spare_seals, spare)
+  tab.set_storage_full(true)
+  play(tab, [:bribed_ride])
+  tab.click("Town")
+  expect words_in(tab, ".door:has(.bribed) h2") == "The Ferrywoman"
+  expect warns_of_seals(tab) == (lasting is not none)
+}
+
+test "seals are saved in the town's order, in the form that older pages read, and not before one is won" {
+  tab = open_with([:goat, :eel], "/")
+  play(tab, [:key])
+  expect seal_places.all(place => stored_at(tab, place) is none)
+  bribe_innkeeper(tab)
+  play(tab, [:bribed_ride, :key])
+  for place in seal_places {
+    expect stored_at(tab, place) == `{"bribed":["ferrywoman","innkeeper"],"flip":true}`
+  }
 }
