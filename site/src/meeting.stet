@@ -8,9 +8,9 @@ import ./bribe { Bribe }
 import ./composer { Composer, focus_field }
 import ./controls { Controls }
 import ./manuscript { Verses }
-import ./officials { Official }
+import ./officials { Kind, Official }
 import ./poem
-import ./rematch
+import ./puzzle { Puzzle, Shuffle }
 import ./rhyme_book { RhymeBook }
 import ./satchel
 import ./script { Edition }
@@ -33,7 +33,7 @@ view Meeting(
 ) at "/meet/{official}" in Frame {
   <Audience
     official={official}
-    is_bargain={false}
+    kind={:plain}
     deal={edit @deal}
     edition={edit @edition}
     said={edit @said}
@@ -48,7 +48,7 @@ view Bargain(
 ) at "/bargain/{official}" in Frame {
   <Audience
     official={official}
-    is_bargain={true}
+    kind={:bargain}
     deal={edit @deal}
     edition={edit @edition}
     said={edit @said}
@@ -57,27 +57,21 @@ view Bargain(
 
 view Audience(
   official: Official,
-  is_bargain: Bool,
+  kind: Kind,
   edit deal: Text?,
   edit edition: Text?,
   edit said: Text,
 ) {
   live deal_number = @deal?.to_int()
   live named_edition = Edition.from_name(@edition else "")
-  live is_rematch = @deal_number is not none
 
   // A link that names no edition is dealt from the first, as it was before there were others.
-  live encounter = if @deal_number is some(number) {
-    rematch.numbered(official, number, is_bargain: is_bargain, edition: @named_edition else :first)
-  } else if is_bargain {
-    official.first_bargain()
-  } else {
-    official.first_encounter()
-  }
-
+  live shuffle = @deal_number.map(number => Shuffle { number, edition: @named_edition else :first })
+  live puzzle = Puzzle { official, kind, shuffle: @shuffle }
+  live encounter = @puzzle.encounter()
   live talk = transcript.replay(@encounter, @said)
   live lines = poem.compose(official.script(), @talk)
-  live can_speak = not is_bargain or satchel.contents.has(official.covets)
+  live can_speak = kind == :plain or satchel.contents.has(official.covets)
   live steady = steady_words(@talk)
 
   // A parameter is none if it's empty too, so only the query tells whether the link has one.
@@ -116,16 +110,12 @@ view Audience(
   fn take_back() { move_to(transcript.after_taking_back(@talk)) }
 
   <title>"The {official.title} · Cornered by a Rhyme"</title>
-  <main class="meeting" class.bargain={is_bargain}>
+  <main class="meeting" class.bargain={kind == :bargain}>
     <Stage official={official} talk={@talk}/>
-    <Lesson official={official} is_bargain={is_bargain} is_rematch={@is_rematch}/>
+    <Lesson puzzle={@puzzle}/>
     <section class="paper manuscript" aria-label="The poem">
       <header>
-        <p class="eyebrow">
-          {official.place}
-          if is_bargain { " · Hard bargain" } else if @is_rematch { " · Rematch" }
-          if @deal_number is some(number) { " {number}" }
-        </p>
+        <Eyebrow puzzle={@puzzle}/>
         <h1>"The {official.title}"</h1>
         <p class="predicament">{official.script().predicament}</p>
       </header>
@@ -145,8 +135,8 @@ view Audience(
         </div>
         if @talk.outcome() is some(outcome) {
           <Verdict
-            official={official}
-            is_bargain={is_bargain}
+            puzzle={@puzzle}
+            talk={@talk}
             outcome={outcome}
             lines={@lines}
             on.retry={move_to("")}
@@ -154,7 +144,7 @@ view Audience(
         } else if @can_speak {
           <Composer official={official} talk={@talk} on.speak={speak(value)}/>
         }
-        if is_bargain {
+        if kind == :bargain {
           <Bribe official={official} talk={@talk} is_wanting={not @can_speak}/>
         }
         <Controls
@@ -166,7 +156,7 @@ view Audience(
       </div>
     </section>
     <RhymeBook official={official} talk={@talk} can_speak={@can_speak} on.speak={speak(value)}/>
-    <Deals official={official} is_bargain={is_bargain} is_rematch={@is_rematch}/>
+    <Deals puzzle={@puzzle}/>
   </main>
 }
 
@@ -182,47 +172,64 @@ view GarbledLink() {
   </p>
 }
 
-view Lesson(official: Official, is_bargain: Bool, is_rematch: Bool) {
-  <p class="lesson">
-    if is_bargain {
-      "A bargain takes one bribe to win. Type or tap a word that’s only the "
-      "{official.title}’s, and you buy it with the {official.covets.name}. It still costs a breath, "
-      "so pick your moment. "
-    } else if is_rematch {
-      "The words have been dealt afresh, and you have just enough breath to win. "
-    } else {
-      {official.script().lesson}
-    }
-    if (is_bargain or is_rematch) and official.script().bars_repeats {
-      "You still can’t use the same sound twice running."
+view Eyebrow(puzzle: Puzzle) {
+  <p class="eyebrow">
+    {puzzle.official.place}
+    match (puzzle.kind, puzzle.shuffle) {
+      (:plain, none) => {}
+      (:plain, some(shuffle)) => " · Rematch {shuffle.number}"
+      (:bargain, none) => " · Hard bargain"
+      (:bargain, some(shuffle)) => " · Hard bargain {shuffle.number}"
     }
   </p>
 }
 
-view Deals(official: Official, is_bargain: Bool, is_rematch: Bool) {
+view Lesson(puzzle: Puzzle) {
+  official = puzzle.official
+  reminder = if official.script().bars_repeats {
+    "You still can’t use the same sound twice running."
+  } else {
+    ""
+  }
+
+  <p class="lesson">
+    match (puzzle.kind, puzzle.shuffle) {
+      (:plain, none) => "{official.script().lesson}"
+      (
+        :plain,
+        some(_),
+      ) => "The words have been dealt afresh, and you have just enough breath to win. {reminder}"
+      (:bargain, _) => {
+        "A bargain takes one bribe to win. Type or tap a word that’s only the "
+        "{official.title}’s, and you buy it with the {official.covets.name}. It still costs a breath, "
+        "so pick your moment. {reminder}"
+      }
+    }
+  </p>
+}
+
+view Deals(puzzle: Puzzle) {
   fn deal_again() {
     number = 1 + Random.below(rematch_count)
-    edition = official.script().latest_edition()
-    match (is_bargain, edition) {
-      (true, :first) => router.push("/bargain/{official.name}?deal={number}")
-      (true, _) => router.push("/bargain/{official.name}?deal={number}&edition={edition.name}")
-      (false, :first) => router.push("/meet/{official.name}?deal={number}")
-      (false, _) => router.push("/meet/{official.name}?deal={number}&edition={edition.name}")
-    }
-
+    edition = puzzle.official.script().latest_edition()
+    router.push(Puzzle { ..puzzle, shuffle: Shuffle { number, edition } }.link())
     focus_field()
   }
+
+  official = puzzle.official
+  first_deal = Puzzle { official, kind: :plain }
+  first_bargain = Puzzle { official, kind: :bargain }
 
   <div class="deals">
     <button class="link" on.click={deal_again()}>
       <Icon name={icons.shuffle}/>"Deal new words"
     </button>
-    if is_bargain and is_rematch {
-      <a href="/bargain/{official.name}">"Back to the first bargain"</a>
+    if puzzle.kind == :bargain and puzzle != first_bargain {
+      <a href={first_bargain.link()}>"Back to the first bargain"</a>
     }
-    if is_bargain or is_rematch { <a href="/meet/{official.name}">"Back to the first deal"</a> }
-    if not is_bargain {
-      <a href="/bargain/{official.name}">
+    if puzzle != first_deal { <a href={first_deal.link()}>"Back to the first deal"</a> }
+    if puzzle.kind == :plain {
+      <a href={first_bargain.link()}>
         "The {official.title} covets the {official.covets.name}. Drive a hard bargain"
       </a>
     }

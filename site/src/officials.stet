@@ -22,6 +22,12 @@ pub table Official | title: Str   | covets: Gift | place: Str {
 
 pub Official is Json
 
+// The two kinds of deal, each with the word that its links begin with.
+pub table Kind | path: Str | takes_bribe: Bool {
+  plain        | "meet"    | false
+  bargain      | "bargain" | true
+}
+
 // No poem is longer than this many couplets, apart from its fixed ones.
 pub const most_breath = 6
 
@@ -38,6 +44,14 @@ const scripts: List<Script> = [
 ]
 
 pub fn Official.script(self) -> read Script { scripts[Int(self)] }
+
+// The fixed deal of this kind, which a link with no number opens.
+pub fn Official.first(self, kind: Kind) -> Encounter {
+  match kind {
+    :plain => @first_encounter()
+    :bargain => @first_bargain()
+  }
+}
 
 pub fn Official.first_encounter(self) -> Encounter {
   claim @script().fits(result.board) and result.breath <= most_breath

@@ -43,11 +43,11 @@ pub fn enter(tab: BrowserTab, words: Str) {
 }
 
 // Quick ways to a gift, each with the endings of its poem.
-pub table Win | address: Str       | words: Str            | endings: Str {
-  goat        | "/meet/gatekeeper" | "coat throat"         | "late gate coat moat throat goat hat that"
-  slower_goat | "/meet/gatekeeper" | "brie coat throat"    | "late gate brie tea coat moat throat goat hat that"
-  key         | "/meet/gatekeeper" | "tea quay knee three" | "late gate tea fee quay brie knee decree three key twice mice"
-  eel         | "/meet/ferrywoman" | "deal meal"           | "stare there deal wheel meal eel sleeve leave"
+pub table Win | address: Str          | words: Str              | endings: Str {
+  goat        | "/meet/gatekeeper"    | "coat throat"           | "late gate coat moat throat goat hat that"
+  slower_goat | "/meet/gatekeeper"    | "brie coat throat"      | "late gate brie tea coat moat throat goat hat that"
+  key         | "/meet/gatekeeper"    | "tea quay knee three"   | "late gate tea fee quay brie knee decree three key twice mice"
+  eel         | "/meet/ferrywoman"    | "deal meal"             | "stare there deal wheel meal eel sleeve leave"
   bribed_ride | "/bargain/ferrywoman" | "guide tide cried wide" | "stare there guide side tide bride cried dyed crew do wide ride wet yet"
 }
 

@@ -1,6 +1,6 @@
 import ./boards { ending }
 import ./dictionary { do_rhyme }
-import ./officials { Official }
+import ./officials { Kind, Official }
 import ./rematch
 import ./encounter { Encounter }
 
@@ -107,7 +107,7 @@ test "however it's played, a rematch ends as rhyming couplets with no ending twi
   choices: [u8; 6],
 ) {
   set_time_limit(120s)
-  expect_a_whole_poem(official, rematch.numbered(official, number), choices)
+  expect_a_whole_poem(official, rematch.numbered(official, :plain, number), choices)
 }
 
 test "however it's played, a first bargain ends as rhyming couplets with no ending twice" (
@@ -129,7 +129,7 @@ test "however it's played, a numbered bargain ends as rhyming couplets with no e
   choices: [u8; 6],
 ) {
   set_time_limit(120s)
-  expect_a_whole_poem(official, rematch.numbered(official, number, is_bargain: true), choices)
+  expect_a_whole_poem(official, rematch.numbered(official, :bargain, number), choices)
 }
 
 test "the Gatekeeper's new words have the lines that were written for them" {
@@ -167,10 +167,10 @@ test "the Gatekeeper's new words have the lines that were written for them" {
 
 test "however it's played, a second edition's deal ends as rhyming couplets with no ending twice" (
   number: Int,
-  is_bargain: Bool,
+  kind: Kind,
   choices: [u8; 6],
 ) {
   set_time_limit(120s)
-  dealt = rematch.numbered(:gatekeeper, number, is_bargain: is_bargain, edition: :second)
+  dealt = rematch.numbered(:gatekeeper, kind, number, edition: :second)
   expect_a_whole_poem(:gatekeeper, dealt, choices)
 }

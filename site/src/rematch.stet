@@ -4,7 +4,7 @@ import random
 
 import ./conversation { Conversation }
 import ./encounter { Encounter }
-import ./officials { Official, least_breath, most_breath }
+import ./officials { Kind, Official, least_breath, most_breath }
 import ./script { Deal, Edition, Script }
 
 // These keep the page from stalling while it searches. After its fussy tries, the dealer settles
@@ -16,13 +16,13 @@ const most_tries = 500
 // A number and an edition always give the same encounter, so a rematch can be reloaded or shared.
 pub fn numbered(
   official: Official,
+  kind: Kind,
   number: Int,
-  is_bargain: Bool = false,
   edition: Edition = :first,
 ) -> Encounter {
   claim official.script().fits(result.board) and result.breath <= most_breath
-  claim result.board.takes_bribe == is_bargain
-  claim if is_bargain { least_breath <= result.breath }
+  claim result.board.takes_bribe == kind.takes_bribe
+  claim if kind == :bargain { least_breath <= result.breath }
   claim terminates
   claim never panics except ["deep recursion", Official.first_encounter, Official.first_bargain]
 
@@ -30,28 +30,27 @@ pub fn numbered(
   var fallback: Encounter? = none
   for tries in 0..most_tries {
     if tries >= fussy_tries and fallback is not none { break }
-    encounter = propose(official.script(), edition, is_bargain, edit rng) else continue
+    encounter = propose(official.script(), kind, edition, edit rng) else continue
     if not is_obvious(encounter) { return encounter }
     fallback = encounter
   }
 
-  fallback else if is_bargain { official.first_bargain() } else { official.first_encounter() }
+  fallback else official.first(kind)
 }
 
-fn propose(script: Script, edition: Edition, is_bargain: Bool, edit rng: random.Rng) -> Encounter? {
+fn propose(script: Script, kind: Kind, edition: Edition, edit rng: random.Rng) -> Encounter? {
   claim if result is some(made) {
     script.fits(made.board)
-      and made.board.takes_bribe == is_bargain
+      and made.board.takes_bribe == kind.takes_bribe
       and least_breath <= made.breath <= most_breath
   }
 
-  deal = if is_bargain {
-    shuffled_bargain(script, edition, edit rng)
-  } else {
-    shuffled_deal(script, edition, edit rng)
+  deal = match kind {
+    :plain => shuffled_deal(script, edition, edit rng)
+    :bargain => shuffled_bargain(script, edition, edit rng)
   }
 
-  board = script.board(deal, takes_bribe: is_bargain)
+  board = script.board(deal, takes_bribe: kind.takes_bribe)
   is_guarded = script.sounds().all(sound => board.evasions.any(evasion => evasion.sound == sound))
   if not is_guarded { return none }
   encounter = try Encounter.on(board, most_breath)

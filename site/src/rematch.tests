@@ -20,10 +20,10 @@ fn replies(encounter: Encounter) -> Text {
   spelled(talk.couplets.map(couplet => couplet.reply))
 }
 
-fn fingerprint(official: Official, is_bargain: Bool = false, edition: Edition = :first) -> Text {
+fn fingerprint(official: Official, kind: Kind, edition: Edition = :first) -> Text {
   var played = ""
   for number in 1..=20 {
-    encounter = numbered(official, number, is_bargain: is_bargain, edition: edition)
+    encounter = numbered(official, kind, number, edition: edition)
     played.add("{layout(encounter)} / {replies(encounter)}\n")
   }
 
@@ -33,7 +33,7 @@ fn fingerprint(official: Official, is_bargain: Bool = false, edition: Edition = 
 test "a rematch is a new encounter, which the hints can win" {
   set_time_limit(120s)
   official = each(Official.all)
-  (first, second) = (numbered(official, 1), numbered(official, 2))
+  (first, second) = (numbered(official, :plain, 1), numbered(official, :plain, 2))
   expect first != second
   for encounter in [first, second] {
     expect encounter != official.first_encounter() and 4 <= encounter.breath <= 6
@@ -44,7 +44,7 @@ test "a rematch is a new encounter, which the hints can win" {
 
 test "any number deals the same rematch each time" {
   number = each(0, -1, 77, Int.max_value())
-  expect numbered(:gatekeeper, number) == numbered(:gatekeeper, number)
+  expect numbered(:gatekeeper, :plain, number) == numbered(:gatekeeper, :plain, number)
 }
 
 // People have links to these. If this test or the next fails, their links open another puzzle or
@@ -66,7 +66,7 @@ test "a number deals the rematch that it always has" {
       "fee brie quay tea knee flea coat note three moat / fee brie quay tea throat decree / 4",
     ),
   )
-  expect layout(numbered(:gatekeeper, number)) == dealt
+  expect layout(numbered(:gatekeeper, :plain, number)) == dealt
 }
 
 // The Innkeeper's and the Clerk's twelfth are deals that the dealer settled for.
@@ -80,7 +80,7 @@ test "each official's first twenty rematches have the words and replies that the
     (Official.judge, "22ff40b711d9"),
     (Official.mayor, "42a94df14979"),
   )
-  expect fingerprint(official) == recorded
+  expect fingerprint(official, :plain) == recorded
 }
 
 test "of the first encounters, only the gatekeeper's falls to the obvious plan" {
@@ -89,7 +89,7 @@ test "of the first encounters, only the gatekeeper's falls to the obvious plan" 
 
 test "the ride, which is out of reach at first, can be won in a rematch" {
   expect [1, 2, 3, 4, 5].any(number => {
-    encounter = numbered(:ferrywoman, number)
+    encounter = numbered(:ferrywoman, :plain, number)
     pleas = encounter.board.pleas.filter(plea => plea.sound == :ide)
     Encounter.on(Board { ..encounter.board, pleas }, encounter.breath) is not none
   })
@@ -100,7 +100,7 @@ test "a numbered bargain is a new one, which the hints can win and honest play c
   number: Int,
 ) {
   set_time_limit(120s)
-  bargain = numbered(official, number, is_bargain: true)
+  bargain = numbered(official, :bargain, number)
   expect bargain != official.first_bargain() and 4 <= bargain.breath <= 6
   expect hints_win_a_prize(bargain)
   expect_no_honest_win(Conversation(bargain))
@@ -117,28 +117,28 @@ test "each official's first twenty bargains have the words and replies that they
     (Official.judge, "11aa3209f6df"),
     (Official.mayor, "c6609c9e449c"),
   )
-  expect fingerprint(official, is_bargain: true) == recorded
+  expect fingerprint(official, :bargain) == recorded
 }
 
 test "the Gatekeeper's second edition deals new puzzles of twelve words, or eleven in a bargain" (
   number: Int,
 ) {
   set_time_limit(120s)
-  is_bargain = each(false, true)
-  dealt = numbered(:gatekeeper, number, is_bargain: is_bargain, edition: :second)
+  kind = each(Kind.all)
+  dealt = numbered(:gatekeeper, kind, number, edition: :second)
   words = Set.of((dealt.board.pleas + dealt.board.evasions).map(ending => ending.word))
-  expect words.size == if is_bargain { 11 } else { 12 }
+  expect words.size == if kind == :bargain { 11 } else { 12 }
   expect dealt != Official.gatekeeper.first_bargain() and 4 <= dealt.breath <= 6
   expect hints_win_a_prize(dealt)
-  if is_bargain { expect_no_honest_win(Conversation(dealt)) }
+  if kind == :bargain { expect_no_honest_win(Conversation(dealt)) }
 }
 
 test "each of the Gatekeeper's seventeen words can be mine, shared or only his" {
   set_time_limit(120s)
-  is_bargain = each(false, true)
+  kind = each(Kind.all)
   var seen = Set<(Text, Bool, Bool)>()
   for number in 1..=60 {
-    board = numbered(:gatekeeper, number, is_bargain: is_bargain, edition: :second).board
+    board = numbered(:gatekeeper, kind, number, edition: :second).board
     for ending in board.pleas + board.evasions {
       seen.add((ending.word, board.pleas.has(ending), board.evasions.has(ending)))
     }
@@ -150,6 +150,6 @@ test "each of the Gatekeeper's seventeen words can be mine, shared or only his" 
 // People will have links to these as well.
 test "the second edition's first twenty of each kind have the words and replies that they always had" {
   set_time_limit(120s)
-  (is_bargain, recorded) = each((false, "ac235f816be1"), (true, "98b4e617668c"))
-  expect fingerprint(:gatekeeper, is_bargain: is_bargain, edition: :second) == recorded
+  (kind, recorded) = each((Kind.plain, "ac235f816be1"), (Kind.bargain, "98b4e617668c"))
+  expect fingerprint(:gatekeeper, kind, edition: :second) == recorded
 }

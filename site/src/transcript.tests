@@ -1,5 +1,5 @@
 import ./boards { endings }
-import ./officials { Official }
+import ./officials { Kind, Official }
 import ./sounds { Sound, Word }
 
 expect write([]) == ""
@@ -19,7 +19,7 @@ test "playing through the address is like playing directly" (
   moves: [Move; 10],
 ) {
   set_time_limit(120s)
-  encounter = if each(false, true) { official.first_bargain() } else { official.first_encounter() }
+  encounter = official.first(each(Kind.all))
   words = encounter.board.pleas + encounter.board.evasions
   var talk = Conversation(encounter), history = List<Conversation>()
   for move in moves {

@@ -1,7 +1,7 @@
 import unicode
 
 import ./dictionary
-import ./officials { Official }
+import ./officials { Kind, Official }
 
 test "every word of the verse can be typed, in capitals or with punctuation" {
   for word in each(Official.all).script().words() {
@@ -77,7 +77,7 @@ test "at every turn, the spent words are just those that the poem's lines end on
 ) {
   set_time_limit(120s)
   (script, words) = (official.script(), dictionary.all_words())
-  encounter = if each(false, true) { official.first_bargain() } else { official.first_encounter() }
+  encounter = official.first(each(Kind.all))
   var talk = Conversation(encounter)
   for choice in choices {
     if talk.outcome() is not none { break }
@@ -98,14 +98,13 @@ test "at every turn, the words refused as not dealt are just the verse's that th
   choices: [u8; 6],
 ) {
   set_time_limit(120s)
-  (script, is_bargain) = (official.script(), each(false, true))
-  deal = if is_bargain { script.first_bargain } else { script.first_deal }
+  (script, kind) = (official.script(), each(Kind.all))
+  deal = if kind == :bargain { script.first_bargain } else { script.first_deal }
   dealt = deal.visitor + deal.shared + deal.official
   written = script.families.flat_map(family => family.rhymes.map(rhyme => rhyme.word))
   words = dictionary.all_words()
   left_out = words.filter(word => written.has(word) and not dealt.has(word))
-  var talk =
-    Conversation(if is_bargain { official.first_bargain() } else { official.first_encounter() })
+  var talk = Conversation(official.first(kind))
   for choice in choices {
     if talk.outcome() is not none { break }
     expect words.filter(word => meaning_of(word, talk, script) == :refused(:not_dealt)) == left_out

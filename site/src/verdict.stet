@@ -1,15 +1,18 @@
 // Says how a conversation ended.
-import ./conversation { Outcome }
+import ./conversation { Conversation, Outcome }
 import ./manuscript { CopyButton }
-import ./officials { Official }
 import ./poem { Line }
+import ./puzzle { Puzzle }
 import ./satchel
+import ./seals
 
-pub view Verdict(official: Official, is_bargain: Bool, outcome: Outcome, lines: [Line], on.retry) {
+pub view Verdict(puzzle: Puzzle, talk: Conversation, outcome: Outcome, lines: [Line], on.retry) {
+  official = puzzle.official
+
   // A link can end in a gift too, and only the anthology says whether it's the player's own.
   lacks_gift = outcome is :gave(gift) and not satchel.contents.has(gift)
   (headline, detail) = announce(outcome, official.title, lacks_gift)
-  brings_seal = is_bargain and outcome.is_win()
+  brings_seal = seals.is_earned_by(talk)
   lacks_seal = brings_seal and not satchel.bribed.has(official)
 
   <div
@@ -37,11 +40,8 @@ pub view Verdict(official: Official, is_bargain: Bool, outcome: Outcome, lines: 
     } else if not outcome.is_win() {
       <button class="primary" on.click={on.retry()}>"Try again"</button>
     } else if official.next() is some(next) {
-      if is_bargain {
-        <a class="button primary" href="/bargain/{next.name}">"On to the {next.title}"</a>
-      } else {
-        <a class="button primary" href="/meet/{next.name}">"On to the {next.title}"</a>
-      }
+      onward = Puzzle { official: next, kind: puzzle.kind }
+      <a class="button primary" href={onward.link()}>"On to the {next.title}"</a>
     } else {
       <a class="button primary" href="/">"Back to town"</a>
     }

@@ -1,0 +1,26 @@
+// Names one puzzle among all those in town, and knows its words and its link.
+import ./encounter { Encounter }
+import ./officials { Kind, Official }
+import ./rematch
+import ./script { Edition }
+
+// A first deal or a first bargain has no shuffle. A plain deal that has one is a rematch.
+pub data Puzzle { official: Official, kind: Kind, shuffle: Shuffle? = none }
+
+pub data Shuffle { number: Int, edition: Edition }
+
+pub fn Puzzle.encounter(self) -> Encounter {
+  shuffle = @shuffle else return @official.first(@kind)
+  rematch.numbered(@official, @kind, shuffle.number, edition: shuffle.edition)
+}
+
+// An Href can't be put together from parts, so each form of link is written whole. The first
+// edition goes unnamed, as it did before there were others.
+pub fn Puzzle.link(self) -> Href {
+  (path, name) = (@kind.path, @official.name)
+  match @shuffle {
+    none => "/{path}/{name}"
+    some(Shuffle { number, edition: :first }) => "/{path}/{name}?deal={number}"
+    some(Shuffle { number, edition }) => "/{path}/{name}?deal={number}&edition={edition.name}"
+  }
+}
