@@ -2,7 +2,7 @@
 import widgets/toasts
 import widgets/tooltips
 
-import ./anthology
+import ./anthology_screen
 import ./meeting
 import ./satchel
 import ./sounds { Gift }

@@ -8,7 +8,7 @@ import ./satchel
 import ./sounds { Gift }
 import ./town { Trophy }
 
-view Anthology() at "/anthology" in Frame {
+view AnthologyScreen() at "/anthology" in Frame {
   <title>"Anthology · Cornered by a Rhyme"</title>
   <main class="anthology">
     <h1>"Your Collected Works"</h1>
