@@ -13,15 +13,15 @@ view AnthologyScreen() at "/anthology" in Frame {
   <main class="anthology">
     <h1>"Your Collected Works"</h1>
     <p class="tally">
-      "You have {satchel.contents.count()} of the town’s {Gift.all.size} gifts. "
+      "You have {satchel.anthology.count()} of the town’s {Gift.all.size} gifts. "
       "Booby prizes count, and a gift that’s out of reach may need new words to be dealt."
     </p>
     <div class="cabinet">
       for gift in Gift.all { <Trophy gift={gift}/> }
     </div>
-    if satchel.is_unreadable or satchel.contents.count() == 0 {
+    if satchel.is_anthology_unreadable or satchel.anthology.count() == 0 {
       <div class="notice paper">
-        if satchel.is_unreadable {
+        if satchel.is_anthology_unreadable {
           <p role="alert">
             <strong>"Your saved gifts couldn’t be read."</strong>
             <br/>
@@ -40,7 +40,7 @@ view AnthologyScreen() at "/anthology" in Frame {
     <div class="pages">
       for official in Official.all {
         for gift in official.gifts() {
-          lines = satchel.contents.poem_for(gift) else continue
+          lines = satchel.anthology.poem_for(gift) else continue
           <Leaf official={official} gift={gift} lines={lines}/>
         }
       }

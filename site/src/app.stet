@@ -21,7 +21,7 @@ pub view Frame(children: view()) {
       <a class="wordmark" href="/">"Cornered by a Rhyme"</a>
       <nav>
         <a class="wide-only" href="/">"Town"</a>
-        <a href="/anthology">"Anthology {satchel.contents.count()}/{Gift.all.size}"</a>
+        <a href="/anthology">"Anthology {satchel.anthology.count()}/{Gift.all.size}"</a>
       </nav>
     </header>
     children()

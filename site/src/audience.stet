@@ -47,10 +47,7 @@ pub view Audience(
         <h1>"The {official.title}"</h1>
         <p class="predicament">{official.script().predicament}</p>
       </header>
-      <div
-        class="sheet"
-        style.min-height={if steady.sheet_height is some(height) { "{height}px" }}
-      >
+      <div class="sheet" style.min-height={if steady.sheet_height is some(height) { "{height}px" }}>
         if is_garbled { <GarbledLink/> }
         <div id="poem" role="log" class.ongoing={talk.outcome() is none}>
           <Verses

@@ -1,5 +1,6 @@
 // The screen where a conversation is played. Its whole state is in the address, so a reload keeps
 // it and a link shares it.
+import ./anthology { Keepsake }
 import ./app { Frame }
 import ./audience { Audience }
 import ./composer { focus_field }
@@ -11,7 +12,6 @@ import ./seals
 import ./sounds { Ending }
 import ./steady { steady_words }
 import ./transcript
-import ./winnings { Keepsake }
 
 view PlainMeeting(
   official: Official,
@@ -57,7 +57,7 @@ view Meeting(
   live talk = transcript.replay(@encounter, @said)
   live lines = poem.compose(official.script(), @talk)
   live is_garbled = @link.is_garbled(@said, @talk)
-  live can_speak = kind == :plain or satchel.contents.has(official.covets)
+  live can_speak = kind == :plain or satchel.anthology.has(official.covets)
   live steady = steady_words(@talk)
 
   // Each move drops whatever couldn't be read, so that the page's own links are always whole.

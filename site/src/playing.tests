@@ -2,9 +2,9 @@
 import json
 import test_tabs { BrowserTab, css, open_blank_tab }
 
+import ./anthology { Keepsake, Anthology }
 import ./saves { store_at }
 import ./sounds { Gift }
-import ./winnings { Keepsake, Winnings }
 
 // Opens a page with just these gifts in the anthology.
 pub fn open_with(gifts: [Gift], address: Str) -> BrowserTab {
@@ -29,7 +29,7 @@ fn blank_tab_with(gifts: [Gift]) -> BrowserTab {
 }
 
 pub fn save_with(gifts: [Gift]) -> Text {
-  var mine = Winnings()
+  var mine = Anthology()
   for gift in gifts { mine.add(Keepsake { gift, lines: [] }) }
   json.encode(mine)
 }

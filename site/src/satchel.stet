@@ -1,24 +1,25 @@
-// Keeps the player's winnings and seals in the browser.
+// Keeps the player's anthology and seals in the browser.
 import storage
 
+import ./anthology { Keepsake, Anthology }
 import ./officials { Official }
 import ./seals { Seals }
-import ./winnings { Keepsake, Winnings }
 
 // Only the area `:unsent` outlasts a crash of the browser.
-live lasting = storage.slot("anthology", Winnings(), from_text: Winnings.from_saved, area: :unsent)
+live lasting =
+  storage.slot("anthology", Anthology(), from_text: Anthology.from_saved, area: :unsent)
 
 // Older versions of the page know only this slot, so it may have gifts that the other lacks.
 live original =
-  storage.slot("winnings", Winnings(), from_text: Winnings.from_saved, shows_notice: false)
+  storage.slot("winnings", Anthology(), from_text: Anthology.from_saved, shows_notice: false)
 
 // Seals have their own two slots, since an older version of the page would drop them from the
-// winnings whenever it saved a gift.
+// anthology whenever it saved a gift.
 live lasting_seals = storage.slot("seals", Seals(), area: :unsent)
 live spare_seals = storage.slot("spare-seals", Seals(), shows_notice: false)
 
 // An open tab still remembers a copy that has been damaged, but its poems may be out of date.
-pub live contents = if @lasting.is_unreadable {
+pub live anthology = if @lasting.is_unreadable {
   @lasting.value.updated_by(@original.value)
 } else {
   @original.value.updated_by(@lasting.value)
@@ -27,7 +28,7 @@ pub live contents = if @lasting.is_unreadable {
 pub live bribed = @lasting_seals.value.list() + @spare_seals.value.list()
 
 // Whether something is saved, but no copy of it can be read.
-pub live is_unreadable = if @lasting.has_failed and @original.has_failed {
+pub live is_anthology_unreadable = if @lasting.has_failed and @original.has_failed {
   @was_unreadable
 } else {
   is_lost(
@@ -67,10 +68,10 @@ pub fn keep(keepsake: Keepsake, seal: Official?) {
   @lasting_seals.read_again()
   @spare_seals.read_again()
 
-  @was_unreadable = @is_unreadable
+  @was_unreadable = @is_anthology_unreadable
   @were_seals_unreadable = @are_seals_unreadable
 
-  var whole = copy @contents
+  var whole = copy @anthology
   whole.add(keepsake)
 
   // The whole anthology goes into both copies, which mends one that's damaged or has fallen behind.

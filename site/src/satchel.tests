@@ -35,7 +35,7 @@ fn expect_anthology(tab: BrowserTab, wins: [Win]) {
 
 // The endings of the poems that this copy would bring back by itself.
 fn endings_in(tab: BrowserTab, place: Place) -> Text {
-  saved = Winnings.from_saved(stored_at(tab, place) else "") else return "unreadable"
+  saved = Anthology.from_saved(stored_at(tab, place) else "") else return "unreadable"
   lines = Gift.all.flat_map(gift => saved.poem_for(gift) else [])
   lines.map(line => line.parts().1).join(" ")
 }

@@ -60,7 +60,7 @@ view Welcome() {
     if Official.all.all(official => satchel.bribed.has(official)) {
       "The curse is lifted, and all six officials are in your pocket. There is a crow on the "
       "bench and a goat at the helm, and everyone agrees that the town has never been better run."
-    } else if satchel.contents.has(:prose) {
+    } else if satchel.anthology.has(:prose) {
       "The curse is lifted. The townsfolk are out in the square, ending their sentences however "
       "they like. Someone has just said “orange,” and nothing happened."
     } else {
@@ -68,7 +68,7 @@ view Welcome() {
       "until the only one left gives you what you want."
     }
   </p>
-  if satchel.contents.next_official() is some(next) {
+  if satchel.anthology.next_official() is some(next) {
     <a class="button begin" href="/meet/{next.name}">"Face the {next.title}"</a>
   }
 }
@@ -103,7 +103,7 @@ view Bylaws() {
 }
 
 view Door(official: Official) {
-  is_cornered = satchel.contents.has_cornered(official)
+  is_cornered = satchel.anthology.has_cornered(official)
   feeling: Mood = if is_cornered { :beaten } else { :smug }
 
   <a class="door paper" href="/meet/{official.name}">
@@ -131,7 +131,7 @@ view Door(official: Official) {
 
 view SideDoor(official: Official) {
   <a class="side-door" href="/bargain/{official.name}">
-    <span class="price" class.unpaid={not satchel.contents.has(official.covets)}>
+    <span class="price" class.unpaid={not satchel.anthology.has(official.covets)}>
       <GiftIcon gift={official.covets}/>
     </span>
     <span>
@@ -141,7 +141,7 @@ view SideDoor(official: Official) {
 }
 
 pub view Trophy(gift: Gift) {
-  is_held = satchel.contents.has(gift)
+  is_held = satchel.anthology.has(gift)
 
   <span
     class="trophy"

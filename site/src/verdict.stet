@@ -10,7 +10,7 @@ pub view Verdict(puzzle: Puzzle, talk: Conversation, outcome: Outcome, lines: [L
   official = puzzle.official
 
   // A link can end in a gift too, and only the anthology says whether it's the player's own.
-  lacks_gift = outcome is :gave(gift) and not satchel.contents.has(gift)
+  lacks_gift = outcome is :gave(gift) and not satchel.anthology.has(gift)
   (headline, detail) = announce(outcome, official.title, lacks_gift)
   brings_seal = seals.is_earned_by(talk)
   lacks_seal = brings_seal and not satchel.bribed.has(official)

@@ -7,12 +7,12 @@ import ./sounds { Gift }
 
 pub data Keepsake { gift: Gift, lines: List<Line> }
 
-pub type Winnings {
+pub type Anthology {
   keepsakes: List<Keepsake> = [],
   // A slot won't save what it already remembers, even over a damaged copy. So each save flips this.
   flip: Bool = false,
 }
-  // Nothing that's done to a player's winnings takes a gift away.
+  // Nothing that's done to an anthology takes a gift away.
   claim every method {
     every gift: Gift {
       if (old self).has(gift) { @has(gift) }
@@ -20,23 +20,24 @@ pub type Winnings {
   }
 
 pub Keepsake is Json
-pub Winnings is Json
+pub Anthology is Json
 
-pub fn Winnings.new() -> Winnings { Winnings {} }
+pub fn Anthology.new() -> Anthology { Anthology {} }
 
-// Every save has its list. Text that lacks one is damaged, though it would decode as no winnings.
-pub fn Winnings.from_saved(text: Str) -> Winnings? {
+// Every save has its list. Text that lacks one is damaged, though it would decode as an empty
+// anthology.
+pub fn Anthology.from_saved(text: Str) -> Anthology? {
   if json.try_decode<Listed>(text) is none { return none }
-  json.try_decode<Winnings>(text)
+  json.try_decode<Anthology>(text)
 }
 
 data Listed { keepsakes: List<Keepsake> }
 
 Listed is Json
 
-pub fn Winnings.has(self, gift: Gift) -> Bool { @keepsakes.any(kept => kept.gift == gift) }
+pub fn Anthology.has(self, gift: Gift) -> Bool { @keepsakes.any(kept => kept.gift == gift) }
 
-pub fn Winnings.add(edit self, keepsake: Keepsake) {
+pub fn Anthology.add(edit self, keepsake: Keepsake) {
   // One gift is gained, and none is lost.
   claim every gift: Gift { @has(gift) == (gift == keepsake.gift or old @has(gift)) }
 
@@ -50,7 +51,7 @@ pub fn Winnings.add(edit self, keepsake: Keepsake) {
   @keepsakes.push(keepsake)
 }
 
-pub fn Winnings.updated_by(self, newer: Winnings) -> Winnings {
+pub fn Anthology.updated_by(self, newer: Anthology) -> Anthology {
   // It has the gifts of both, and the newer poem for a gift that's in each.
   claim every gift: Gift { result.has(gift) == (@has(gift) or newer.has(gift)) }
   claim every gift: Gift {
@@ -58,11 +59,11 @@ pub fn Winnings.updated_by(self, newer: Winnings) -> Winnings {
   }
 
   others = @keepsakes.filter(kept => not newer.has(kept.gift))
-  Winnings { ..self, keepsakes: newer.keepsakes + others }
+  Anthology { ..self, keepsakes: newer.keepsakes + others }
 }
 
 // How a saved copy catches up with the whole anthology.
-pub fn Winnings.take_in(edit self, whole: Winnings) {
+pub fn Anthology.take_in(edit self, whole: Anthology) {
   // However far behind it was, it has every poem of the whole, and keeps any other that it had.
   claim every gift: Gift {
     @poem_for(gift) == if whole.has(gift) { whole.poem_for(gift) } else { old @poem_for(gift) }
@@ -74,18 +75,18 @@ pub fn Winnings.take_in(edit self, whole: Winnings) {
   @flip = not @flip
 }
 
-pub fn Winnings.poem_for(self, gift: Gift) -> List<Line>? {
+pub fn Anthology.poem_for(self, gift: Gift) -> List<Line>? {
   claim (result is not none) == @has(gift)
 
   @keepsakes.first_where(kept => kept.gift == gift)?.lines
 }
 
-pub fn Winnings.count(self) -> Int { Gift.all.count(gift => @has(gift)) }
+pub fn Anthology.count(self) -> Int { Gift.all.count(gift => @has(gift)) }
 
-pub fn Winnings.has_cornered(self, official: Official) -> Bool {
+pub fn Anthology.has_cornered(self, official: Official) -> Bool {
   official.gifts().any(gift => gift.is_prize and @has(gift))
 }
 
-pub fn Winnings.next_official(self) -> Official? {
+pub fn Anthology.next_official(self) -> Official? {
   Official.all.first_where(official => not @has_cornered(official))
 }
