@@ -3,15 +3,12 @@ import json { Json }
 
 import ./officials { Official }
 import ./poem { Line }
+import ./saved_twice { Collection }
 import ./sounds { Gift }
 
 pub data Keepsake { gift: Gift, lines: List<Line> }
 
-pub type Anthology {
-  keepsakes: List<Keepsake> = [],
-  // A slot won't save what it already remembers, even over a damaged copy. So each save flips this.
-  flip: Bool = false,
-}
+pub type Anthology { keepsakes: List<Keepsake> = [], flip: Bool = false }
   // Nothing that's done to an anthology takes a gift away.
   claim every method {
     every gift: Gift {
@@ -51,28 +48,28 @@ pub fn Anthology.add(edit self, keepsake: Keepsake) {
   @keepsakes.push(keepsake)
 }
 
-pub fn Anthology.updated_by(self, newer: Anthology) -> Anthology {
-  // It has the gifts of both, and the newer poem for a gift that's in each.
-  claim every gift: Gift { result.has(gift) == (@has(gift) or newer.has(gift)) }
-  claim every gift: Gift {
-    result.poem_for(gift) == if newer.has(gift) { newer.poem_for(gift) } else { @poem_for(gift) }
+pub Anthology is Collection {
+  fn is_empty(self) -> Bool { @keepsakes.is_empty() }
+
+  fn updated_by(self, newer: Anthology) -> Anthology {
+    // It has the gifts of both, and the newer poem for a gift that's in each.
+    claim every gift: Gift { result.has(gift) == (@has(gift) or newer.has(gift)) }
+    claim every gift: Gift {
+      result.poem_for(gift) == if newer.has(gift) { newer.poem_for(gift) } else { @poem_for(gift) }
+    }
+
+    others = @keepsakes.filter(kept => not newer.has(kept.gift))
+    Anthology { ..self, keepsakes: newer.keepsakes + others }
   }
 
-  others = @keepsakes.filter(kept => not newer.has(kept.gift))
-  Anthology { ..self, keepsakes: newer.keepsakes + others }
-}
+  fn take_in(edit self, whole: Anthology) {
+    // However far behind it was, it has every poem of the whole, and keeps any other that it had.
+    claim every gift: Gift {
+      @poem_for(gift) == if whole.has(gift) { whole.poem_for(gift) } else { old @poem_for(gift) }
+    }
 
-// How a saved copy catches up with the whole anthology.
-pub fn Anthology.take_in(edit self, whole: Anthology) {
-  // However far behind it was, it has every poem of the whole, and keeps any other that it had.
-  claim every gift: Gift {
-    @poem_for(gift) == if whole.has(gift) { whole.poem_for(gift) } else { old @poem_for(gift) }
+    self = Anthology { ..@updated_by(whole), flip: not @flip }
   }
-
-  claim self != old self
-
-  @keepsakes = @updated_by(whole).keepsakes
-  @flip = not @flip
 }
 
 pub fn Anthology.poem_for(self, gift: Gift) -> List<Line>? {

@@ -57,7 +57,7 @@ view Horizon() {
 
 view Welcome() {
   <p class="welcome">
-    if Official.all.all(official => satchel.bribed.has(official)) {
+    if Official.all.all(official => satchel.seals.has(official)) {
       "The curse is lifted, and all six officials are in your pocket. There is a crow on the "
       "bench and a goat at the helm, and everyone agrees that the town has never been better run."
     } else if satchel.anthology.has(:prose) {
@@ -125,7 +125,7 @@ view Door(official: Official) {
       </div>
     </div>
     if is_cornered { <span class="seal">"Cornered"</span> }
-    if satchel.bribed.has(official) { <span class="seal bribed">"Bribed"</span> }
+    if satchel.seals.has(official) { <span class="seal bribed">"Bribed"</span> }
   </a>
 }
 

@@ -13,7 +13,7 @@ pub view Verdict(puzzle: Puzzle, talk: Conversation, outcome: Outcome, lines: [L
   lacks_gift = outcome is :gave(gift) and not satchel.anthology.has(gift)
   (headline, detail) = announce(outcome, official.title, lacks_gift)
   brings_seal = seals.is_earned_by(talk)
-  lacks_seal = brings_seal and not satchel.bribed.has(official)
+  lacks_seal = brings_seal and not satchel.seals.has(official)
 
   <div
     id="verdict"
