@@ -148,3 +148,12 @@ test "a link may pad its deal with zeros and name the first edition, and a move 
   expect poem_endings(tab) == "late gate knee brie"
   expect tab.address() == "/meet/gatekeeper?deal=007&edition=first&said=knee.ee"
 }
+
+test "in a short window, the notice is on the screen even though the field has the focus" {
+  set_time_limit(120s)
+  tab = open_with([], "/")
+  tab.resize(900, 200)
+  tab.visit("/meet/gatekeeper?said=tea.ee-quay.ee-knee.ee.")
+  box = tab.bounding_box(css("p", text: notice))
+  expect 0.0 <= box.y and box.y + box.height <= 200.0 and tab.is_focused("Your ending")
+}

@@ -130,6 +130,17 @@ test "however a typed word ends a conversation, the ending comes into view" {
   }
 }
 
+test "a finished link opens at its ending, but Back returns to where I left it" {
+  set_time_limit(120s)
+  tab = open_phone(390, 400, "/meet/gatekeeper?said=tea.ee-quay.ee-knee.ee-three.ee")
+  expect_ending_in_view(tab, 400)
+  scroll_to(tab, far)
+  left_at = tab.bounding_box(css("html")).y
+  tab.tap("Deal new words")
+  tab.back()
+  expect tab.bounding_box(css("html")).y == left_at
+}
+
 table Screen         | width: Int | height: Int {
   folded             | 280        | 500
   small              | 360        | 640
