@@ -10,9 +10,9 @@ import ./manuscript { Verses }
 import ./poem { Line }
 import ./puzzle { Puzzle, Shuffle }
 import ./rhyme_book { RhymeBook }
+import ./scrolling { Landmark }
 import ./sounds { Ending }
 import ./stage { Stage }
-import ./steady { steady_words }
 import ./verdict { Verdict }
 
 const rematch_count = 99_999
@@ -23,18 +23,11 @@ pub view Audience(
   lines: [Line],
   can_speak: Bool,
   is_garbled: Bool,
-  steady: steady_words,
+  sheet_height: F64?,
   on.speak: Ending,
   on.take_back,
   on.start_over,
 ) {
-  // In a narrow window the poem scrolls. It's laid out from the bottom, so 0 is its latest line.
-  task show_latest_line {
-    restart on talk
-
-    Window.scroll("poem", 0, 0)
-  }
-
   official = puzzle.official
 
   <title>"The {official.title} · Cornered by a Rhyme"</title>
@@ -47,15 +40,19 @@ pub view Audience(
         <h1>"The {official.title}"</h1>
         <p class="predicament">{official.script().predicament}</p>
       </header>
-      <div class="sheet" style.min-height={if steady.sheet_height is some(height) { "{height}px" }}>
+      <div
+        id={Landmark.sheet}
+        class="sheet"
+        style.min-height={if sheet_height is some(height) { "{height}px" }}
+      >
         if is_garbled { <GarbledLink/> }
-        <div id="poem" role="log" class.ongoing={talk.outcome() is none}>
+        <div id={Landmark.poem} role="log" class.ongoing={talk.outcome() is none}>
           <Verses
             lines={lines}
             title={official.title}
             is_finished={talk.outcome() is not none}
             acceptance={official.script().bribery.official}
-            finale_id="finale"
+            finale_at={scrolling.start_of_finale(lines)}
           />
         </div>
         if talk.outcome() is some(outcome) {
@@ -86,13 +83,7 @@ pub view Audience(
 }
 
 view GarbledLink() {
-  // This waits for a finished poem to scroll to its ending, which could hide the notice.
-  task come_into_view {
-    await next_draw()
-    Window.scroll_into_view("garbled")
-  }
-
-  <p id="garbled" role="alert">
+  <p id={Landmark.garbled} role="alert">
     "Part of this link couldn’t be read, so this may not be the puzzle or poem that you were sent."
   </p>
 }
@@ -111,24 +102,20 @@ view Eyebrow(puzzle: Puzzle) {
 
 view Lesson(puzzle: Puzzle) {
   official = puzzle.official
-  reminder = if official.script().bars_repeats {
-    "You still can’t use the same sound twice running."
-  } else {
-    ""
-  }
 
   <p class="lesson">
-    match (puzzle.kind, puzzle.shuffle) {
-      (:plain, none) => "{official.script().lesson}"
-      (
-        :plain,
-        some(_),
-      ) => "The words have been dealt afresh, and you have just enough breath to win. {reminder}"
-      (:bargain, _) => {
-        "A bargain takes one bribe to win. Type or tap a word that’s only the "
-        "{official.title}’s, and you buy it with the {official.covets.name}. It still costs a breath, "
-        "so pick your moment. {reminder}"
+    if puzzle.is_first_deal() {
+      {official.script().lesson}
+    } else {
+      match puzzle.kind {
+        :plain => "The words have been dealt afresh, and you have just enough breath to win. "
+        :bargain => {
+          "A bargain takes one bribe to win. Type or tap a word that’s only the "
+          "{official.title}’s, and you buy it with the {official.covets.name}. It still costs a breath, "
+          "so pick your moment. "
+        }
       }
+      if official.script().bars_repeats { "You still can’t use the same sound twice running." }
     }
   </p>
 }
@@ -149,10 +136,10 @@ view Deals(puzzle: Puzzle) {
     <button class="link" on.click={deal_again()}>
       <Icon name={icons.shuffle}/>"Deal new words"
     </button>
-    if puzzle.kind == :bargain and puzzle != first_bargain {
+    if puzzle.kind == :bargain and puzzle.shuffle is not none {
       <a href={first_bargain.link()}>"Back to the first bargain"</a>
     }
-    if puzzle != first_deal { <a href={first_deal.link()}>"Back to the first deal"</a> }
+    if not puzzle.is_first_deal() { <a href={first_deal.link()}>"Back to the first deal"</a> }
     if puzzle.kind == :plain {
       <a href={first_bargain.link()}>
         "The {official.title} covets the {official.covets.name}. Drive a hard bargain"

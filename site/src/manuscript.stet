@@ -4,22 +4,20 @@ import icons { Icon }
 import widgets/toasts
 
 import ./poem { Line }
+import ./scrolling { Landmark }
 
 // The line that accepts a bribe doesn't wait, since the couplet after it arrives at the same time.
-// `finale_id` goes on the first line of the last two couplets.
+// `finale_at` is the line that a meeting scrolls to when it ends.
 pub view Verses(
   lines: [Line],
   title: Str,
   is_finished: Bool,
   acceptance: Str? = none,
-  finale_id: HtmlName? = none,
+  finale_at: Int? = none,
 ) {
   <ol class="verses" class.finished={is_finished}>
     for at, line in lines key line.text {
-      <li
-        id={if at == lines.size - 4 { finale_id } else { none }}
-        class.hasty={line.text == acceptance}
-      >
+      <li id={if at == finale_at { Landmark.finale }} class.hasty={line.text == acceptance}>
         <Verse line={line} title={title}/>
       </li>
     }

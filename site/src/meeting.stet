@@ -8,9 +8,9 @@ import ./links { Link }
 import ./officials { Kind, Official }
 import ./poem
 import ./satchel
+import ./scrolling { meeting_scroller }
 import ./seals
 import ./sounds { Ending }
-import ./steady { steady_words }
 import ./transcript
 
 view PlainMeeting(
@@ -58,7 +58,7 @@ view Meeting(
   live lines = poem.compose(official.script(), @talk)
   live is_garbled = @link.is_garbled(@said, @talk)
   live can_speak = kind == :plain or satchel.anthology.has(official.covets)
-  live steady = steady_words(@talk)
+  live scroller = meeting_scroller(@talk, @is_garbled)
 
   // Each move drops whatever couldn't be read, so that the page's own links are always whole.
   fn move_to(words: Str) {
@@ -76,7 +76,7 @@ view Meeting(
     }
 
     if @talk.outcome() is none {
-      @steady.hold()
+      @scroller.keep_words_still()
       focus_field()
     }
   }
@@ -87,7 +87,7 @@ view Meeting(
     lines={@lines}
     can_speak={@can_speak}
     is_garbled={@is_garbled}
-    steady={@steady}
+    sheet_height={@scroller.sheet_height}
     on.speak={speak(value)}
     on.take_back={move_to(transcript.after_taking_back(@talk))}
     on.start_over={move_to("")}

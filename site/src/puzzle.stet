@@ -9,6 +9,8 @@ pub data Puzzle { official: Official, kind: Kind, shuffle: Shuffle? = none }
 
 pub data Shuffle { number: Int, edition: Edition }
 
+pub fn Puzzle.is_first_deal(self) -> Bool { @kind == :plain and @shuffle is none }
+
 pub fn Puzzle.encounter(self) -> Encounter {
   shuffle = @shuffle else return @official.first(@kind)
   rematch.numbered(@official, @kind, shuffle.number, edition: shuffle.edition)

@@ -3,11 +3,12 @@
 import ./art/gifts { GiftIcon }
 import ./conversation { Conversation }
 import ./officials { Official }
+import ./scrolling { Landmark }
 import ./sounds { Ending }
 import ./stock { Stock, Tile, stock_of }
 
 pub view RhymeBook(official: Official, talk: Conversation, can_speak: Bool, on.speak: Ending) {
-  <section class="rhyme-book" aria-label="The words in play">
+  <section id={Landmark.words} class="rhyme-book" aria-label="The words in play">
     <div class="holders" aria-hidden="true">
       <span class="yours">"Only you"</span>
       <span class="shared">"Shared"</span>

@@ -4,6 +4,7 @@ import ./manuscript { CopyButton }
 import ./poem { Line }
 import ./puzzle { Puzzle }
 import ./satchel
+import ./scrolling { Landmark }
 import ./seals
 
 pub view Verdict(puzzle: Puzzle, talk: Conversation, outcome: Outcome, lines: [Line], on.retry) {
@@ -15,13 +16,7 @@ pub view Verdict(puzzle: Puzzle, talk: Conversation, outcome: Outcome, lines: [L
   brings_seal = seals.is_earned_by(talk)
   lacks_seal = brings_seal and not satchel.seals.has(official)
 
-  <div
-    id="verdict"
-    class="verdict"
-    class.won={outcome.is_win()}
-    tabindex="-1"
-    on.mount={show_ending()}
-  >
+  <div id={Landmark.verdict} class="verdict" class.won={outcome.is_win()} tabindex="-1">
     <div class="announcement">
       <h2>{headline}</h2>
       <p>{detail}</p>
@@ -51,13 +46,6 @@ pub view Verdict(puzzle: Puzzle, talk: Conversation, outcome: Outcome, lines: [L
       title={official.title}
     />
   </div>
-}
-
-// The poem's last two couplets are scrolled to last, so they win if there isn't room for it all.
-fn show_ending() {
-  Window.focus("verdict")
-  Window.scroll_into_view("verdict")
-  Window.scroll_into_view("finale")
 }
 
 fn announce(outcome: Outcome, title: Str, lacks_gift: Bool) -> (Text, Text) {
