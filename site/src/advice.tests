@@ -1,5 +1,5 @@
-import ./boards { Sketch, ending }
 import ./officials { Official }
+import ./sketches { Sketch, ending }
 import ./transcript
 
 fn advice_after(official: Official, said: Str) -> Advice {

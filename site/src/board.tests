@@ -1,4 +1,4 @@
-import ./boards { ending, endings, spelled }
+import ./sketches { ending, endings, spelled }
 
 test "a reply is judged by its stored sound, and not by its spelling" {
   board = Board { pleas: [], evasions: endings("plough", :ow) + endings("slow dough", :oh) }

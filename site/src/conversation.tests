@@ -1,5 +1,5 @@
 import ./board { Board }
-import ./boards { ending, endings, spelled }
+import ./sketches { ending, endings, spelled }
 
 fn begin(pleas: [Ending], evasions: [Ending], bars_repeats: Bool = false) -> Conversation {
   Conversation(Encounter.on(Board { pleas, evasions, bars_repeats }, 9) else panic("it can be won"))

@@ -1,4 +1,4 @@
-import ./boards { endings }
+import ./sketches { endings }
 
 test "an encounter has no breath to spare" {
   board = Board { pleas: endings("knee three flea", :ee), evasions: endings("tea fee", :ee) }

@@ -1,4 +1,5 @@
-import ./boards { Sketch, ending, endings, model_length }
+import ./sketches { Sketch, ending, endings }
+import ./slow_model { model_length }
 
 test "taking the official's words is quicker than using your own" {
   var search =

@@ -1,32 +1,8 @@
-import ./boards { Sketch, model_length }
 import ./encounter { Encounter }
 import ./officials { Official }
 import ./script { Deal }
-import ./sounds { Ending }
-
-// Tries every conversation in which nothing is bought. The official gives the first reply that
-// holds out longest against a visitor who might still buy a word.
-fn model_wins(board: Board, said: [Ending], breath: Int) -> Bool {
-  breath > 0 and board.pleas.any(plea => {
-    if said.any(line => line.word == plea.word) { return false }
-    if board.bars_repeats and said.last()?.sound == plea.sound { return false }
-    var (chosen, longest) = (plea, -1)
-    for reply in board.evasions {
-      if reply.sound != plea.sound or (said + [plea]).any(line => line.word == reply.word) {
-        continue
-      }
-
-      length = min(model_length(board, said + [plea, reply]), breath)
-      if length > longest { (chosen, longest) = (reply, length) }
-    }
-
-    if chosen == plea {
-      plea.sound == :ow
-    } else {
-      model_wins(board, said + [plea, chosen], breath - 1)
-    }
-  })
-}
+import ./sketches { Sketch }
+import ./slow_model { model_wins }
 
 test "an honest win is found just when playing every conversation out finds one" (sketch: Sketch) {
   set_time_limit(120s)

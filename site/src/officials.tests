@@ -1,9 +1,10 @@
 import ./advice { hints_win_a_prize }
-import ./boards { expect_no_honest_win, spelled }
 import ./conversation { Conversation }
+import ./playthroughs { expect_no_honest_win }
+import ./sketches { spelled }
 import ./transcript
 
-fn play(official: Official, said: Str) -> Conversation {
+fn replayed(official: Official, said: Str) -> Conversation {
   transcript.replay(official.first_encounter(), said.replace(" ", "-"))
 }
 
@@ -24,7 +25,7 @@ test "each first encounter is won on its last breath" {
       "vows suppose sows froze gross prose",
     ),
   )
-  talk = play(official, said)
+  talk = replayed(official, said)
   expect spelled(talk.couplets.map(couplet => couplet.reply)) == replies
   expect talk.outcome()?.is_win() == true and talk.breath_left() == 0
 }
@@ -41,7 +42,7 @@ test "each booby prize can be had in a first encounter" {
     (Official.mayor, "close.ohss nose.ohz morose.ohss", "dose"),
     (Official.mayor, "house.owss nose.ohz grouse.owss", "mouse"),
   )
-  expect play(official, said).outcome() is some(:gave(given))
+  expect replayed(official, said).outcome() is some(:gave(given))
     and given.name == gift
     and not given.is_prize
 }

@@ -1,8 +1,9 @@
-import ./boards { ending }
 import ./dictionary { do_rhyme }
-import ./officials { Kind, Official }
-import ./rematch
 import ./encounter { Encounter }
+import ./officials { Kind, Official }
+import ./playthroughs { Choices, play_through }
+import ./rematch
+import ./sketches { ending }
 
 fn last_word(line: Line) -> Text { line.parts().1.lower_ascii() }
 
@@ -76,14 +77,8 @@ test "every opening, bribing and closing couplet rhymes" {
   expect endings.filter(((first, second)) => not do_rhyme(first, second)) == []
 }
 
-fn expect_a_whole_poem(official: Official, encounter: Encounter, choices: [u8]) {
-  var talk = Conversation(encounter)
-  for choice in choices {
-    if talk.outcome() is not none { break }
-    open = talk.open_pleas()
-    expect talk.speak(open[Int(choice) % open.size])
-  }
-
+fn expect_a_whole_poem(official: Official, encounter: Encounter, choices: Choices) {
+  talk = play_through(encounter, choices).end
   lines = compose(official.script(), talk)
   bought = talk.pleas().count(plea => not encounter.board.pleas.has(plea))
   expect bought <= 1 and lines.size == 2 * (talk.couplets.size + bought + 2)
@@ -96,7 +91,7 @@ fn expect_a_whole_poem(official: Official, encounter: Encounter, choices: [u8]) 
 
 test "however it's played, a first deal ends as rhyming couplets with no ending twice" (
   official: Official,
-  choices: [u8; 6],
+  choices: Choices,
 ) {
   expect_a_whole_poem(official, official.first_encounter(), choices)
 }
@@ -104,7 +99,7 @@ test "however it's played, a first deal ends as rhyming couplets with no ending 
 test "however it's played, a rematch ends as rhyming couplets with no ending twice" (
   official: Official,
   number: Int,
-  choices: [u8; 6],
+  choices: Choices,
 ) {
   set_time_limit(120s)
   expect_a_whole_poem(official, rematch.numbered(official, :plain, number), choices)
@@ -112,7 +107,7 @@ test "however it's played, a rematch ends as rhyming couplets with no ending twi
 
 test "however it's played, a first bargain ends as rhyming couplets with no ending twice" (
   official: Official,
-  choices: [u8; 6],
+  choices: Choices,
 ) {
   set_time_limit(120s)
   expect_a_whole_poem(official, official.first_bargain(), choices)
@@ -126,7 +121,7 @@ test "the couplet that hands over a bribe names the gift" {
 test "however it's played, a numbered bargain ends as rhyming couplets with no ending twice" (
   official: Official,
   number: Int,
-  choices: [u8; 6],
+  choices: Choices,
 ) {
   set_time_limit(120s)
   expect_a_whole_poem(official, rematch.numbered(official, :bargain, number), choices)
@@ -168,7 +163,7 @@ test "the Gatekeeper's new words have the lines that were written for them" {
 test "however it's played, a second edition's deal ends as rhyming couplets with no ending twice" (
   number: Int,
   kind: Kind,
-  choices: [u8; 6],
+  choices: Choices,
 ) {
   set_time_limit(120s)
   dealt = rematch.numbered(:gatekeeper, kind, number, edition: :second)

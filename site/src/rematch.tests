@@ -3,7 +3,8 @@ import sha256
 
 import ./advice { hints_win_a_prize }
 import ./board { Board }
-import ./boards { expect_no_honest_win, spelled }
+import ./playthroughs { expect_no_honest_win }
+import ./sketches { spelled }
 
 // The visitor's words, the official's and the breath. Their order decides a tie between replies.
 fn layout(encounter: Encounter) -> Text {

@@ -1,5 +1,6 @@
 import ./board { Board }
-import ./boards { Sketch, ending, endings, model_length, model_lengths }
+import ./sketches { Sketch, ending, endings }
+import ./slow_model { model_length, model_lengths }
 
 test "the official burns a word that the visitor needs before one that's theirs alone" {
   var search =

@@ -1,5 +1,5 @@
-import ./boards { endings }
 import ./officials { Kind, Official }
+import ./sketches { endings }
 import ./sounds { Sound, Word }
 
 expect write([]) == ""

@@ -2,6 +2,7 @@ import unicode
 
 import ./dictionary
 import ./officials { Kind, Official }
+import ./playthroughs { Choices, play_through }
 
 test "every word of the verse can be typed, in capitals or with punctuation" {
   for word in each(Official.all).script().words() {
@@ -73,14 +74,12 @@ table bribing_endings(official: Official) -> List<Text> {
 
 test "at every turn, the spent words are just those that the poem's lines end on" (
   official: Official,
-  choices: [u8; 6],
+  choices: Choices,
 ) {
   set_time_limit(120s)
   (script, words) = (official.script(), dictionary.all_words())
   encounter = official.first(each(Kind.all))
-  var talk = Conversation(encounter)
-  for choice in choices {
-    if talk.outcome() is not none { break }
+  for talk in play_through(encounter, choices).turns {
     var endings = opening_endings(official) + talk.position().spent
     if not talk.pleas().all(plea => encounter.board.pleas.has(plea)) {
       endings.extend(bribing_endings(official))
@@ -88,14 +87,12 @@ test "at every turn, the spent words are just those that the poem's lines end on
 
     spent = words.filter(word => meaning_of(word, talk, script) == :refused(:spent))
     expect spent.sorted() == endings.sorted()
-    open = talk.open_pleas()
-    expect talk.speak(open[Int(choice) % open.size])
   }
 }
 
 test "at every turn, the words refused as not dealt are just the verse's that the deal leaves out" (
   official: Official,
-  choices: [u8; 6],
+  choices: Choices,
 ) {
   set_time_limit(120s)
   (script, kind) = (official.script(), each(Kind.all))
@@ -104,11 +101,7 @@ test "at every turn, the words refused as not dealt are just the verse's that th
   written = script.families.flat_map(family => family.rhymes.map(rhyme => rhyme.word))
   words = dictionary.all_words()
   left_out = words.filter(word => written.has(word) and not dealt.has(word))
-  var talk = Conversation(official.first(kind))
-  for choice in choices {
-    if talk.outcome() is not none { break }
+  for talk in play_through(official.first(kind), choices).turns {
     expect words.filter(word => meaning_of(word, talk, script) == :refused(:not_dealt)) == left_out
-    open = talk.open_pleas()
-    expect talk.speak(open[Int(choice) % open.size])
   }
 }
