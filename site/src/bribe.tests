@@ -1,19 +1,9 @@
 import test_tabs { BrowserTab, css, open_tab }
 
-import ./playing { enter, open_with, poem_endings, words_in }
+import ./playing { complaint, dealt, enter, hint, open_with, poem_endings, words_in }
 import ./sounds { Gift }
 
 with test_tabs
-
-fn hint(tab: BrowserTab) -> Text {
-  tab.click("Hint")
-  words_in(tab, ".hint")
-}
-
-fn complaint(tab: BrowserTab, word: Str) -> Text {
-  enter(tab, word)
-  words_in(tab, ".complaint")
-}
 
 fn for_sale(tab: BrowserTab) -> Text { words_in(tab, ".tile:enabled:has(.price-tag) b") }
 
@@ -28,8 +18,7 @@ fn is_silenced(tab: BrowserTab) -> Bool {
 test "without the eel I can only read the Innkeeper's bargain, which says where to get it" {
   tab = open_tab("/")
   tab.click("The Innkeeper covets the eel. Drive a hard bargain")
-  expect words_in(tab, ".tile b")
-    == "dead read bread head instead shed said lead steed read need tweed lead"
+  expect dealt(tab) == "dead read bread head instead shed said lead steed read need tweed lead"
   expect is_silenced(tab) and not holds_bribe(tab)
   expect tab.has_text(css(".bribe"), "The Innkeeper wants the eel")
   tab.click("Get the eel from the Ferrywoman")
@@ -160,19 +149,19 @@ test "an address can't buy a second word, or any word outside a bargain" {
 
 test "new words deal another bargain, which reloads and can be shared" {
   tab = open_with([:eel], "/bargain/innkeeper")
-  first = words_in(tab, ".tile b")
+  first = dealt(tab)
   tab.click("Deal new words")
-  expect words_in(tab, ".tile b") != first and holds_bribe(tab)
+  expect dealt(tab) != first and holds_bribe(tab)
   tab.click(css(".like-bed .theirs .tile:first-child"))
-  (dealt, endings) = (words_in(tab, ".tile b"), poem_endings(tab))
+  (words, endings) = (dealt(tab), poem_endings(tab))
   expect endings.starts_with("night right tip grip")
   tab.reload()
   for other in [tab, open_tab(tab.address(), browser: "friend")] {
-    expect words_in(other, ".tile b") == dealt and poem_endings(other) == endings
+    expect dealt(other) == words and poem_endings(other) == endings
   }
 
   tab.click("Back to the first bargain")
-  expect words_in(tab, ".tile b") == first and poem_endings(tab) == "night right"
+  expect dealt(tab) == first and poem_endings(tab) == "night right"
 }
 
 test "a bargain that I can't speak in can still be dealt anew and taken back" {

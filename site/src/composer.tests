@@ -1,6 +1,6 @@
 import test_tabs { css, open_tab }
 
-import ./playing { enter, poem_endings, words_in }
+import ./playing { complaint, enter, poem_endings, shown_complaint, words_in }
 
 with test_tabs
 
@@ -39,18 +39,17 @@ test "the field has room for as many of the longest emoji as of full stops" {
 test "an emoji changes no refusal, but a digit does" {
   choose = "Choose one of your own words, or a shared one."
   tab = open_tab("/meet/gatekeeper")
-  for (typed, complaint) in [
+  for (typed, reason) in [
     ("tree\u{2764}\u{fe0f}", "TREE wasn’t dealt this time. {choose}"),
     ("\u{2764}\u{fe0f}", "Type the word that you want your line to end on."),
     ("tea2", "You have no line for TEA2. {choose}"),
   ] {
-    enter(tab, typed)
-    expect words_in(tab, ".complaint") == complaint
+    expect complaint(tab, typed) == reason
   }
 }
 
 test "a word that can't be said is explained, and adds no line" {
-  (word, complaint) = each(
+  (word, reason) = each(
     ("tea", "TEA is spent. Nobody may end on the same word twice."),
     ("fee", "FEE is spent. Nobody may end on the same word twice."),
     ("decree", "Only the Gatekeeper has a line for DECREE."),
@@ -59,18 +58,16 @@ test "a word that can't be said is explained, and adds no line" {
     ("?", "Type the word that you want your line to end on."),
   )
   tab = open_tab("/meet/gatekeeper")
-  enter(tab, "tea {word}")
-  expect words_in(tab, ".complaint") == complaint
+  expect complaint(tab, "tea {word}") == reason
   expect poem_endings(tab) == "late gate tea fee"
   tab.type("Your ending", "k")
-  expect words_in(tab, ".complaint") == ""
+  expect shown_complaint(tab) == ""
 }
 
 test "the Gatekeeper's first deal has none of his new words, and typing them costs nothing" {
   tab = open_tab("/meet/gatekeeper")
   for (typed, word) in [("TREE", "TREE"), ("boat!", "BOAT"), ("FLEA", "FLEA")] {
-    enter(tab, typed)
-    expect words_in(tab, ".complaint")
+    expect complaint(tab, typed)
       == "{word} wasn’t dealt this time. Choose one of your own words, or a shared one."
   }
 
@@ -81,7 +78,7 @@ test "the Gatekeeper's first deal has none of his new words, and typing them cos
 
 test "a word that sits out is refused as not dealt, and every other refusal is as it was" {
   choose = "Choose one of your own words, or a shared one."
-  (official, word, complaint) = each(
+  (official, word, reason) = each(
     ("gatekeeper", "FLEA", "FLEA wasn’t dealt this time. {choose}"),
     ("gatekeeper", "ORANGE", "You have no line for ORANGE. {choose}"),
     ("gatekeeper", "MOAT", "Only the Gatekeeper has a line for MOAT."),
@@ -92,8 +89,7 @@ test "a word that sits out is refused as not dealt, and every other refusal is a
   )
   tab = open_tab("/meet/{official}")
   opening = poem_endings(tab)
-  enter(tab, word)
-  expect words_in(tab, ".complaint") == complaint
+  expect complaint(tab, word) == reason
   expect words_in(tab, ".breath") == "4 breaths left" and poem_endings(tab) == opening
 }
 
@@ -107,12 +103,12 @@ test "a word with two sounds waits for the player to choose one" {
   ]
   tab.click("Rhyme it with CROW")
   expect poem_endings(tab) == "sixteen seen bow no" and tab.is_focused("Your ending")
-  expect words_in(tab, ".complaint") == ""
+  expect shown_complaint(tab) == ""
 }
 
 test "the opening couplet's endings are spent, but only with the official who said it" {
   spent = "is spent. Nobody may end on the same word twice."
-  (official, word, complaint, breath) = each(
+  (official, word, reason, breath) = each(
     ("gatekeeper", "late", "LATE {spent}", 4),
     ("gatekeeper", "gate", "GATE {spent}", 4),
     ("mayor", "verse", "VERSE {spent}", 6),
@@ -130,7 +126,6 @@ test "the opening couplet's endings are spent, but only with the official who sa
     ),
   )
   tab = open_tab("/meet/{official}")
-  enter(tab, word)
-  expect words_in(tab, ".complaint") == complaint
+  expect complaint(tab, word) == reason
   expect words_in(tab, ".breath") == "{breath} breaths left"
 }

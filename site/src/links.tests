@@ -2,7 +2,7 @@
 import test_tabs { BrowserTab, css, open_tab }
 
 import ./officials { Official }
-import ./playing { enter, open_phone, open_with, poem_endings, words_in }
+import ./playing { dealt, enter, open_phone, open_with, poem_endings, words_in }
 import ./saves { has_saved_nothing }
 import ./sounds { Gift }
 
@@ -14,8 +14,6 @@ const notice =
 const won = "/meet/gatekeeper?said=tea.ee-quay.ee-knee.ee-three.ee"
 
 fn has_notice(tab: BrowserTab) -> Bool { tab.has_text(css("main"), notice) }
-
-fn dealt(tab: BrowserTab) -> Text { words_in(tab, ".tile :is(b, del)") }
 
 test "a link whose edition or deal ends in a full stop says so, and opens as if it had none" {
   (sent, opened) = each(("?deal=7&edition=second.", "?deal=7"), ("?deal=7.", ""))

@@ -1,7 +1,7 @@
 import test_tabs { BrowserTab, css, open_tab }
 
 import ./dictionary { do_rhyme }
-import ./playing { enter, open_with, poem_endings, words_in }
+import ./playing { complaint, dealt, enter, hint, open_with, poem_endings, words_in }
 
 with test_tabs
 
@@ -60,22 +60,22 @@ test "a couplet can be taken back, even after the end" {
 
 test "new words start a new conversation, which survives a reload" {
   tab = open_tab("/meet/gatekeeper")
-  first_deal = words_in(tab, ".tile")
+  first_deal = dealt(tab)
   enter(tab, "tea")
   tab.click("Deal new words")
-  expect words_in(tab, ".tile") != first_deal and poem_endings(tab) == "late gate"
+  expect dealt(tab) != first_deal and poem_endings(tab) == "late gate"
 
   enter(tab, tab.texts(css(".like-key .tile:enabled"))[0])
-  (dealt, endings) = (words_in(tab, ".tile"), poem_endings(tab))
+  (words, endings) = (dealt(tab), poem_endings(tab))
   tab.reload()
-  expect words_in(tab, ".tile") == dealt and poem_endings(tab) == endings
+  expect dealt(tab) == words and poem_endings(tab) == endings
   expect tab.count(css(".verses li")) == 4
 
   tab.back()
-  expect words_in(tab, ".tile") == first_deal and poem_endings(tab) == "late gate tea fee"
+  expect dealt(tab) == first_deal and poem_endings(tab) == "late gate tea fee"
   tab.forward()
   tab.click("Back to the first deal")
-  expect words_in(tab, ".tile") == first_deal and poem_endings(tab) == "late gate"
+  expect dealt(tab) == first_deal and poem_endings(tab) == "late gate"
 }
 
 test "an old link to a rematch opens the poem that it always has" {
@@ -89,7 +89,7 @@ test "an old link to a rematch opens the poem that it always has" {
 }
 
 test "an old link to the Gatekeeper's keeps its words and its poem, and can be played on" {
-  (kind, dealt, endings) = each(
+  (kind, words, endings) = each(
     (
       "meet",
       "knee tea three decree quay fee flea brie coat note moat throat",
@@ -104,7 +104,7 @@ test "an old link to the Gatekeeper's keeps its words and its poem, and can be p
   tab = open_with([:cows], "/{kind}/gatekeeper?deal=1&said=knee.ee")
   enter(tab, "tea")
   tab.reload()
-  expect words_in(tab, ".tile :is(b, del)") == dealt and poem_endings(tab) == endings
+  expect dealt(tab) == words and poem_endings(tab) == endings
   expect not tab.address().contains("edition")
 }
 
@@ -120,10 +120,9 @@ test "only the Gatekeeper's new links name an edition" {
 fn follow_hints(tab: BrowserTab) -> Int {
   var bought = 0
   while tab.is_visible("Your ending") {
-    tab.click("Hint")
-    hint = words_in(tab, ".hint").strip_prefix("Your muse whispers: try ") else panic("no word")
-    if hint.contains("bought") { bought += 1 }
-    enter(tab, hint.cut(',').0)
+    advice = hint(tab).strip_prefix("Your muse whispers: try ") else panic("no word")
+    if advice.contains("bought") { bought += 1 }
+    enter(tab, advice.cut(',').0)
   }
 
   bought
@@ -152,19 +151,18 @@ test "a new word is said, answered and spent like any other, and a reload or a l
   enter(tab, "BEE")
   expect tab.texts(css(".verses .verse"))[2] == "Let me in! I am being pursued by a bee!"
   expect do_rhyme(tab.texts(css(".verses b"))[3], "key")
-  enter(tab, "BEE")
-  expect words_in(tab, ".complaint") == "BEE is spent. Nobody may end on the same word twice."
+  expect complaint(tab, "BEE") == "BEE is spent. Nobody may end on the same word twice."
 
-  (dealt, verses) = (words_in(tab, ".tile"), words_in(tab, ".verses .verse"))
+  (words, verses) = (dealt(tab), words_in(tab, ".verses .verse"))
   tab.reload()
   for other in [tab, open_tab(tab.address(), browser: "friend")] {
-    expect words_in(other, ".tile") == dealt and words_in(other, ".verses .verse") == verses
+    expect dealt(other) == words and words_in(other, ".verses .verse") == verses
   }
 }
 
 test "an address whose deal isn't a number opens the first deal" {
   tab = open_tab("/meet/gatekeeper?deal={each("abc", "", "99999999999999999999")}")
-  expect words_in(tab, ".tile b") == "knee three tea fee quay brie decree throat coat moat"
+  expect dealt(tab) == "knee three tea fee quay brie decree throat coat moat"
 }
 
 test "each line says who spoke it" {

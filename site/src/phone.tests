@@ -3,7 +3,7 @@ import random
 import test_tabs { BoundingBox, BrowserTab, css }
 
 import ./officials { Official }
-import ./playing { enter, open_phone, open_with, poem_endings, words_in }
+import ./playing { enter, open_phone, open_with, poem_endings, shown_hint, words_in }
 import ./sounds { Gift }
 
 with test_tabs
@@ -60,7 +60,7 @@ test "tapping a word after a hint moves none" {
   scroll_to(tab, far)
   tab.tap("Hint")
   tap_still(tab, "Say tea, to rhyme with key")
-  expect words_in(tab, ".hint") == ""
+  expect shown_hint(tab) == ""
 }
 
 test "tapping a word that ends a link's notice moves none" {

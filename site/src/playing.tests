@@ -61,3 +61,22 @@ pub fn play(tab: BrowserTab, wins: [Win]) {
 pub fn words_in(tab: BrowserTab, selector: Str) -> Text { tab.texts(css(selector)).join(" ") }
 
 pub fn poem_endings(tab: BrowserTab) -> Text { words_in(tab, ".verses b") }
+
+// The words in play, spent or not.
+pub fn dealt(tab: BrowserTab) -> Text { words_in(tab, ".tile :is(b, del)") }
+
+// Asks for a hint, and returns it.
+pub fn hint(tab: BrowserTab) -> Text {
+  tab.click("Hint")
+  shown_hint(tab)
+}
+
+pub fn shown_hint(tab: BrowserTab) -> Text { words_in(tab, ".hint") }
+
+// Enters these words, and returns why the last one was refused.
+pub fn complaint(tab: BrowserTab, words: Str) -> Text {
+  enter(tab, words)
+  shown_complaint(tab)
+}
+
+pub fn shown_complaint(tab: BrowserTab) -> Text { words_in(tab, ".complaint") }

@@ -1,7 +1,7 @@
 import test_tabs { css, open_tab }
 
 import ./officials { Official }
-import ./playing { enter, open_with, poem_endings, words_in }
+import ./playing { complaint, enter, open_with, poem_endings, words_in }
 
 with test_tabs
 
@@ -41,8 +41,7 @@ test "a word with two sounds is marked in both rows, and crossed out in both" {
 
 test "the judge bars the sound that he has just heard, for one turn" {
   tab = open_tab("/meet/judge")
-  enter(tab, "news queues")
-  expect words_in(tab, ".complaint")
+  expect complaint(tab, "news queues")
     == "QUEUES must wait. The Judge won’t hear the same sound twice running."
   expect words_in(tab, ".barred strong") == "SHOES"
   expect tab.is_disabled("Say use, to rhyme with shoes")

@@ -1,6 +1,6 @@
 import test_tabs { css, open_tab }
 
-import ./playing { enter, open_with, poem_endings, save_with, words_in }
+import ./playing { dealt, enter, open_with, poem_endings, save_with, words_in }
 import ./saves { stored_at }
 import ./sounds { Gift }
 
@@ -81,9 +81,9 @@ test "a link calls its gift mine just when my anthology has it, and changes noth
   expect shown.contains("isn’t yours yet") != is_mine
 
   // Only a prize of my own leads on. Anything else leads back to the start of the same deal.
-  dealt = words_in(tab, ".tile")
+  words = dealt(tab)
   tab.click(css(".verdict .primary"))
-  is_restarted = words_in(tab, ".tile") == dealt and tab.count(css(".verses li")) == 2
+  is_restarted = dealt(tab) == words and tab.count(css(".verses li")) == 2
   expect is_restarted != (is_mine and gift.is_prize)
   expect stored_at(tab, :spare_anthology) == save_with(mine) and tab.stored_keys(:unsent) == []
 }
