@@ -1,4 +1,4 @@
-// What a meeting says about a link that it can't wholly read.
+// What a link opens, and what a meeting says about one that it can't wholly read.
 import test_tabs { BrowserTab, css, open_tab }
 
 import ./officials { Official }
@@ -15,6 +15,98 @@ const won = "/meet/gatekeeper?said=tea.ee-quay.ee-knee.ee-three.ee"
 
 fn has_notice(tab: BrowserTab) -> Bool { tab.has_text(css("main"), notice) }
 
+test "a reload keeps the conversation" {
+  tab = open_tab("/meet/gatekeeper")
+  enter(tab, "tea quay")
+  tab.reload()
+  enter(tab, "knee three")
+  expect poem_endings(tab) == "late gate tea fee quay brie knee decree three key twice mice"
+}
+
+test "an old link to a rematch opens the poem that it always has" {
+  tab = open_tab(
+    "/meet/mayor?deal=31415&said=sows.owz-froze.ohz-spouse.owss-bows.ohz-verbose.ohss-nose.ohz"
+  )
+  expect poem_endings(tab)
+    == "curse verse sows browse froze suppose spouse grouse bows rows verbose morose nose prose "
+      + "time rhyme"
+  expect tab.has_text(css(".eyebrow"), "Rematch 31415") and tab.is_visible("Cornered!")
+}
+
+test "an old link to the Gatekeeper's keeps its words and its poem, and can be played on" {
+  (kind, words, endings) = each(
+    (
+      "meet",
+      "knee tea three decree quay fee flea brie coat note moat throat",
+      "late gate knee quay tea fee",
+    ),
+    (
+      "bargain",
+      "three flea quay knee fee brie tea decree note coat throat",
+      "late gate knee fee cart heart tea brie",
+    ),
+  )
+  tab = open_with([:cows], "/{kind}/gatekeeper?deal=1&said=knee.ee")
+  enter(tab, "tea")
+  tab.reload()
+  expect dealt(tab) == words and poem_endings(tab) == endings
+  expect not tab.address().contains("edition")
+}
+
+test "only the Gatekeeper's new links name an edition" {
+  (official, kind) = (each(Official.all), each("meet", "bargain"))
+  tab = open_with([official.covets], "/{kind}/{official.name}?deal=1")
+  tab.click("Deal new words")
+  expect tab.address().starts_with("/{kind}/{official.name}?deal=")
+  expect tab.address().cut('&').1 == if official == :gatekeeper { "edition=second" } else { none }
+}
+
+test "an edition with no deal opens the first deal, with no notice, and stays in the address" {
+  tab = open_tab("/meet/gatekeeper?edition=second")
+  expect not has_notice(tab) and dealt(tab) == dealt(open_tab("/meet/gatekeeper"))
+  enter(tab, "tea")
+  expect poem_endings(tab) == "late gate tea fee"
+  expect tab.address() == "/meet/gatekeeper?edition=second&said=tea.ee"
+}
+
+test "a link may pad its deal with zeros and name the first edition, and a move keeps both" {
+  tab = open_tab("/meet/gatekeeper?deal=007&edition=first")
+  expect not has_notice(tab) and words_in(tab, ".eyebrow") == "The Town Gate · Rematch 7"
+  expect dealt(tab) == dealt(open_tab("/meet/gatekeeper?deal=7"))
+  enter(tab, "knee")
+  expect poem_endings(tab) == "late gate knee brie"
+  expect tab.address() == "/meet/gatekeeper?deal=007&edition=first&said=knee.ee"
+}
+
+test "a whole link has no notice, even with something extra" {
+  set_time_limit(120s)
+  address = each(
+    won,
+    "{won}&fbclid=a.b-c#top",
+    "/meet/gatekeeper?deal=7&edition=second",
+    "/meet/gatekeeper?deal=7&utm_source=x",
+    "/meet/judge?deal=7&edition=second&said=",
+  )
+  expect not has_notice(open_tab(address))
+}
+
+test "an official who doesn't exist has a way back" {
+  tab = open_tab("/meet/dogcatcher")
+  expect tab.is_visible("No such street") and tab.is_visible("Back to town")
+}
+
+test "an address can't break the rules" {
+  tab = open_tab("/meet/gatekeeper?said=tea.ee-{each("tea.ee", "key.ee", "knee.oat", "")}-brie.ee")
+  expect poem_endings(tab) == "late gate tea fee"
+  enter(tab, "quay")
+  expect poem_endings(tab) == "late gate tea fee quay brie"
+}
+
+test "an address whose deal isn't a number opens the first deal" {
+  tab = open_tab("/meet/gatekeeper?deal={each("abc", "", "99999999999999999999")}")
+  expect dealt(tab) == "knee three tea fee quay brie decree throat coat moat"
+}
+
 test "a link whose edition or deal ends in a full stop says so, and opens as if it had none" {
   (sent, opened) = each(("?deal=7&edition=second.", "?deal=7"), ("?deal=7.", ""))
   (tab, plain) = (open_tab("/meet/gatekeeper{sent}"), open_tab("/meet/gatekeeper{opened}"))
@@ -28,18 +120,6 @@ test "a poem whose last word ends in a full stop says so, until I say that word 
   expect words_in(tab, ".breath") == "1 breath left"
   enter(tab, "three")
   expect tab.is_visible("You have won the key to the town.") and not has_notice(tab)
-}
-
-test "a whole link has no notice, even with something extra" {
-  set_time_limit(120s)
-  address = each(
-    won,
-    "{won}&fbclid=a.b-c#top",
-    "/meet/gatekeeper?deal=7&edition=second",
-    "/meet/gatekeeper?deal=7&utm_source=x",
-    "/meet/judge?deal=7&edition=second&said=",
-  )
-  expect not has_notice(open_tab(address))
 }
 
 fn tap_a_word(tab: BrowserTab) {
@@ -128,23 +208,6 @@ test "on a phone, the notice is on the screen and above the poem, even if that's
   tab = open_phone(360, 400, each("{won}.", "{won}-coat.oat"))
   box = tab.bounding_box(css("p", text: notice))
   expect 0.0 <= box.y and box.y + box.height <= min(400.0, tab.bounding_box(css("#poem")).y)
-}
-
-test "an edition with no deal opens the first deal, with no notice, and stays in the address" {
-  tab = open_tab("/meet/gatekeeper?edition=second")
-  expect not has_notice(tab) and dealt(tab) == dealt(open_tab("/meet/gatekeeper"))
-  enter(tab, "tea")
-  expect poem_endings(tab) == "late gate tea fee"
-  expect tab.address() == "/meet/gatekeeper?edition=second&said=tea.ee"
-}
-
-test "a link may pad its deal with zeros and name the first edition, and a move keeps both" {
-  tab = open_tab("/meet/gatekeeper?deal=007&edition=first")
-  expect not has_notice(tab) and words_in(tab, ".eyebrow") == "The Town Gate · Rematch 7"
-  expect dealt(tab) == dealt(open_tab("/meet/gatekeeper?deal=7"))
-  enter(tab, "knee")
-  expect poem_endings(tab) == "late gate knee brie"
-  expect tab.address() == "/meet/gatekeeper?deal=007&edition=first&said=knee.ee"
 }
 
 test "in a short window, the notice is on the screen even though the field has the focus" {

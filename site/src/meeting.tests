@@ -5,26 +5,6 @@ import ./playing { complaint, dealt, enter, hint, open_with, poem_endings, words
 
 with test_tabs
 
-test "a reload keeps the conversation" {
-  tab = open_tab("/meet/gatekeeper")
-  enter(tab, "tea quay")
-  tab.reload()
-  enter(tab, "knee three")
-  expect poem_endings(tab) == "late gate tea fee quay brie knee decree three key twice mice"
-}
-
-test "an address can't break the rules" {
-  tab = open_tab("/meet/gatekeeper?said=tea.ee-{each("tea.ee", "key.ee", "knee.oat", "")}-brie.ee")
-  expect poem_endings(tab) == "late gate tea fee"
-  enter(tab, "quay")
-  expect poem_endings(tab) == "late gate tea fee quay brie"
-}
-
-test "an official who doesn't exist has a way back" {
-  tab = open_tab("/meet/dogcatcher")
-  expect tab.is_visible("No such street") and tab.is_visible("Back to town")
-}
-
 test "each couplet costs a breath, and a refused word costs none" {
   tab = open_tab("/meet/gatekeeper")
   expect words_in(tab, ".breath") == "4 breaths left"
@@ -78,44 +58,6 @@ test "new words start a new conversation, which survives a reload" {
   expect dealt(tab) == first_deal and poem_endings(tab) == "late gate"
 }
 
-test "an old link to a rematch opens the poem that it always has" {
-  tab = open_tab(
-    "/meet/mayor?deal=31415&said=sows.owz-froze.ohz-spouse.owss-bows.ohz-verbose.ohss-nose.ohz"
-  )
-  expect poem_endings(tab)
-    == "curse verse sows browse froze suppose spouse grouse bows rows verbose morose nose prose "
-      + "time rhyme"
-  expect tab.has_text(css(".eyebrow"), "Rematch 31415") and tab.is_visible("Cornered!")
-}
-
-test "an old link to the Gatekeeper's keeps its words and its poem, and can be played on" {
-  (kind, words, endings) = each(
-    (
-      "meet",
-      "knee tea three decree quay fee flea brie coat note moat throat",
-      "late gate knee quay tea fee",
-    ),
-    (
-      "bargain",
-      "three flea quay knee fee brie tea decree note coat throat",
-      "late gate knee fee cart heart tea brie",
-    ),
-  )
-  tab = open_with([:cows], "/{kind}/gatekeeper?deal=1&said=knee.ee")
-  enter(tab, "tea")
-  tab.reload()
-  expect dealt(tab) == words and poem_endings(tab) == endings
-  expect not tab.address().contains("edition")
-}
-
-test "only the Gatekeeper's new links name an edition" {
-  (official, kind) = (each(Official.all), each("meet", "bargain"))
-  tab = open_with([official.covets], "/{kind}/{official.name}?deal=1")
-  tab.click("Deal new words")
-  expect tab.address().starts_with("/{kind}/{official.name}?deal=")
-  expect tab.address().cut('&').1 == if official == :gatekeeper { "edition=second" } else { none }
-}
-
 // Says whatever the hints name until the conversation ends, and counts the words that were bought.
 fn follow_hints(tab: BrowserTab) -> Int {
   var bought = 0
@@ -158,11 +100,6 @@ test "a new word is said, answered and spent like any other, and a reload or a l
   for other in [tab, open_tab(tab.address(), browser: "friend")] {
     expect dealt(other) == words and words_in(other, ".verses .verse") == verses
   }
-}
-
-test "an address whose deal isn't a number opens the first deal" {
-  tab = open_tab("/meet/gatekeeper?deal={each("abc", "", "99999999999999999999")}")
-  expect dealt(tab) == "knee three tea fee quay brie decree throat coat moat"
 }
 
 test "each line says who spoke it" {
