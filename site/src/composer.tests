@@ -36,7 +36,7 @@ test "the field has room for as many of the longest emoji as of full stops" {
   expect poem_endings(tab) == "late gate tea fee"
 }
 
-test "an emoji changes no refusal, but a digit does" {
+test "a refusal names the word without its emoji, but with its digits" {
   choose = "Choose one of your own words, or a shared one."
   tab = open_tab("/meet/gatekeeper")
   for (typed, reason) in [
@@ -64,7 +64,7 @@ test "a word that can't be said is explained, and adds no line" {
   expect shown_complaint(tab) == ""
 }
 
-test "the Gatekeeper's first deal has none of his new words, and typing them costs nothing" {
+test "the Gatekeeper's first deal leaves out TREE, BOAT and FLEA, and typing them costs nothing" {
   tab = open_tab("/meet/gatekeeper")
   for (typed, word) in [("TREE", "TREE"), ("boat!", "BOAT"), ("FLEA", "FLEA")] {
     expect complaint(tab, typed)
@@ -76,7 +76,7 @@ test "the Gatekeeper's first deal has none of his new words, and typing them cos
   expect words_in(tab, ".announcement p") == "You have won the key to the town."
 }
 
-test "a word that sits out is refused as not dealt, and every other refusal is as it was" {
+test "a refusal tells a word that sits out from one that's unknown, theirs, a last resort or spent" {
   choose = "Choose one of your own words, or a shared one."
   (official, word, reason) = each(
     ("gatekeeper", "FLEA", "FLEA wasn’t dealt this time. {choose}"),

@@ -29,7 +29,7 @@ test "a visitor can run out of words with breath to spare" {
   expect talk.outcome() == :out_of_words and talk.breath_left() == 1
 }
 
-test "cornering him on the wrong sound ends it with the wrong gift" {
+test "cornering an official on the wrong sound ends it with the wrong gift" {
   var talk = at_the_gate()
   expect talk.speak(ending("coat", :oat)) and talk.outcome() == :gave(:goat)
   expect not talk.speak(ending("tea", :ee))

@@ -23,7 +23,7 @@ test "a reload keeps the conversation" {
   expect poem_endings(tab) == "late gate tea fee quay brie knee decree three key twice mice"
 }
 
-test "an old link to a rematch opens the poem that it always has" {
+test "a link to a finished rematch opens the poem that it always has" {
   tab = open_tab(
     "/meet/mayor?deal=31415&said=sows.owz-froze.ohz-spouse.owss-bows.ohz-verbose.ohss-nose.ohz"
   )
@@ -33,7 +33,7 @@ test "an old link to a rematch opens the poem that it always has" {
   expect tab.has_text(css(".eyebrow"), "Rematch 31415") and tab.is_visible("Cornered!")
 }
 
-test "an old link to the Gatekeeper's keeps its words and its poem, and can be played on" {
+test "a Gatekeeper's link with no edition opens first-edition words, and can be played on" {
   (kind, words, endings) = each(
     (
       "meet",
@@ -53,7 +53,7 @@ test "an old link to the Gatekeeper's keeps its words and its poem, and can be p
   expect not tab.address().contains("edition")
 }
 
-test "only the Gatekeeper's new links name an edition" {
+test "dealing new words names an edition in the link only at the Gatekeeper's" {
   (official, kind) = (each(Official.all), each("meet", "bargain"))
   tab = open_with([official.covets], "/{kind}/{official.name}?deal=1")
   tab.click("Deal new words")

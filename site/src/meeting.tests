@@ -38,7 +38,7 @@ test "a couplet can be taken back, even after the end" {
   expect poem_endings(tab) == "late gate" and tab.value("Your ending") == ""
 }
 
-test "new words start a new conversation, which survives a reload" {
+test "dealing new words starts a new conversation, which survives a reload" {
   tab = open_tab("/meet/gatekeeper")
   first_deal = dealt(tab)
   enter(tab, "tea")
@@ -70,7 +70,7 @@ fn follow_hints(tab: BrowserTab) -> Int {
   bought
 }
 
-test "thirty new deals at the Gatekeeper's bring up each new word, and the hints win them all" {
+test "thirty deals at the Gatekeeper's bring up each second-edition word, and the hints win them all" {
   set_time_limit(120s)
   (kind, price) = each(("meet", 0), ("bargain", 1))
   tab = open_with([:cows], "/{kind}/gatekeeper")
@@ -87,7 +87,7 @@ test "thirty new deals at the Gatekeeper's bring up each new word, and the hints
   for word in ["tree", "bee", "sea", "boat", "vote"] { expect deals.any(deal => deal.has(word)) }
 }
 
-test "a new word is said, answered and spent like any other, and a reload or a link keeps it" {
+test "a second-edition word is said, answered and spent, and a reload or a link keeps it" {
   tab = open_tab("/meet/gatekeeper")
   while not tab.is_visible("Say bee, to rhyme with key") { tab.click("Deal new words") }
   enter(tab, "BEE")

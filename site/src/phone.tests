@@ -111,7 +111,7 @@ test "on a phone, tapping a word doesn't move the others or bring up the keyboar
   expect tab.bounding_box(css(".rhyme-book")) == before and not tab.is_focused("Your ending")
 }
 
-test "buying EXCUSE moves no word, so a second tap on that spot does nothing" {
+test "buying a word halfway down the page moves none, so a second tap on that spot does nothing" {
   set_time_limit(120s)
   excuse = "Buy excuse, to rhyme with shoes"
   tab = open_phone(360, 640, "/bargain/judge?said=goose.ooss-tale.ail-use.ooss")

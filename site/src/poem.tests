@@ -127,7 +127,7 @@ test "however it's played, a numbered bargain ends as rhyming couplets with no e
   expect_a_whole_poem(official, rematch.numbered(official, :bargain, number), choices)
 }
 
-test "the Gatekeeper's new words have the lines that were written for them" {
+test "the Gatekeeper's second-edition words have the lines that were written for them" {
   (word, mine, his) = each(
     (
       ending("tree", :ee),

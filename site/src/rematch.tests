@@ -107,7 +107,7 @@ test "a numbered bargain is a new one, which the hints can win and honest play c
   expect_no_honest_win(Conversation(bargain))
 }
 
-// People have links to these too.
+// People have links to these, so don't just paste in new answers.
 test "each official's first twenty bargains have the words and replies that they always had" {
   set_time_limit(120s)
   (official, recorded) = each(
@@ -148,7 +148,7 @@ test "each of the Gatekeeper's seventeen words can be mine, shared or only his" 
   expect seen.size == 17 * 3
 }
 
-// People will have links to these as well.
+// People have links to these, so don't just paste in new answers.
 test "the second edition's first twenty of each kind have the words and replies that they always had" {
   set_time_limit(120s)
   (kind, recorded) = each((Kind.plain, "ac235f816be1"), (Kind.bargain, "98b4e617668c"))

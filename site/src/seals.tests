@@ -81,7 +81,7 @@ test "a link to a bargain's prize earns nothing, and I can't finish it without t
   expect has_saved_nothing(tab)
 }
 
-test "an anthology from before the seals keeps its poems, and opens a bargain" {
+test "an anthology that was saved with no seals keeps its poems, and opens a bargain" {
   tab = open_tab("/")
   store_in_each(tab, anthology_places, old_save)
   tab.visit("/anthology")

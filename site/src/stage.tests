@@ -17,7 +17,7 @@ test "the gatekeeper gets more worried as his evasions go" {
   }
 }
 
-test "he isn't worried about the goat" {
+test "the gatekeeper isn't worried about losing a booby prize" {
   tab = open_tab("/meet/gatekeeper")
   enter(tab, "coat")
   expect tab.name_of(css(".stage")) == "The Gatekeeper, looking smug"
@@ -25,7 +25,7 @@ test "he isn't worried about the goat" {
   expect tab.name_of(css(".stage")) == "The Gatekeeper, looking gloating"
 }
 
-test "the gift that's handed over is the one that he named" {
+test "the gift that's handed over is the one that the official named" {
   (words, gift) = each(("coat throat", "goat"), ("tea quay knee three", "key"))
   tab = open_tab("/meet/gatekeeper")
   expect tab.count(css(".handed-over")) == 0
