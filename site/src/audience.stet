@@ -6,6 +6,7 @@ import ./bribe { Bribe }
 import ./composer { Composer, focus_field }
 import ./controls { Controls }
 import ./conversation { Conversation }
+import ./dealer
 import ./manuscript { Verses }
 import ./poem { Line }
 import ./puzzle { Puzzle, Shuffle }
@@ -14,8 +15,6 @@ import ./scrolling { Landmark }
 import ./sounds { Ending }
 import ./stage { Stage }
 import ./verdict { Verdict }
-
-const rematch_count = 99_999
 
 pub view Audience(
   puzzle: Puzzle,
@@ -122,7 +121,7 @@ view Lesson(puzzle: Puzzle) {
 
 view Deals(puzzle: Puzzle) {
   fn deal_again() {
-    number = 1 + Random.below(rematch_count)
+    number = 1 + Random.below(dealer.highest_number)
     edition = puzzle.official.script().latest_edition()
     router.push(Puzzle { ..puzzle, shuffle: Shuffle { number, edition } }.link())
     focus_field()

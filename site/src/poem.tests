@@ -1,8 +1,8 @@
+import ./dealer
 import ./dictionary { do_rhyme }
 import ./encounter { Encounter }
 import ./officials { Kind, Official }
 import ./playthroughs { Choices, play_through }
-import ./rematch
 import ./sketches { ending }
 
 fn last_word(line: Line) -> Text { line.parts().1.lower_ascii() }
@@ -102,7 +102,7 @@ test "however it's played, a rematch ends as rhyming couplets with no ending twi
   choices: Choices,
 ) {
   set_time_limit(120s)
-  expect_a_whole_poem(official, rematch.numbered(official, :plain, number), choices)
+  expect_a_whole_poem(official, dealer.numbered(official, :plain, number), choices)
 }
 
 test "however it's played, a first bargain ends as rhyming couplets with no ending twice" (
@@ -124,7 +124,7 @@ test "however it's played, a numbered bargain ends as rhyming couplets with no e
   choices: Choices,
 ) {
   set_time_limit(120s)
-  expect_a_whole_poem(official, rematch.numbered(official, :bargain, number), choices)
+  expect_a_whole_poem(official, dealer.numbered(official, :bargain, number), choices)
 }
 
 test "the Gatekeeper's second-edition words have the lines that were written for them" {
@@ -166,6 +166,6 @@ test "however it's played, a second edition's deal ends as rhyming couplets with
   choices: Choices,
 ) {
   set_time_limit(120s)
-  dealt = rematch.numbered(:gatekeeper, kind, number, edition: :second)
+  dealt = dealer.numbered(:gatekeeper, kind, number, edition: :second)
   expect_a_whole_poem(:gatekeeper, dealt, choices)
 }

@@ -1,7 +1,7 @@
 // Names one puzzle among all those in town, and knows its words and its link.
+import ./dealer
 import ./encounter { Encounter }
 import ./officials { Kind, Official }
-import ./rematch
 import ./script { Edition }
 
 // A first deal or a first bargain has no shuffle. A plain deal that has one is a rematch.
@@ -13,7 +13,7 @@ pub fn Puzzle.is_first_deal(self) -> Bool { @kind == :plain and @shuffle is none
 
 pub fn Puzzle.encounter(self) -> Encounter {
   shuffle = @shuffle else return @official.first(@kind)
-  rematch.numbered(@official, @kind, shuffle.number, edition: shuffle.edition)
+  dealer.numbered(@official, @kind, shuffle.number, edition: shuffle.edition)
 }
 
 // An Href can't be put together from parts, so each form of link is written whole. The first

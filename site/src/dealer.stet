@@ -7,13 +7,33 @@ import ./encounter { Encounter }
 import ./officials { Kind, Official, least_breath, most_breath }
 import ./script { Deal, Edition, Script }
 
+// "Deal new words" picks a number from 1 to this, for either kind. A link may name any other.
+pub const highest_number = 99_999
+
+// People have links to numbered deals. A change to any number below, or to the order in which
+// chance is drawn on, would open other puzzles for them.
+
+// How words are divided among those who may say them.
+data Shares { visitor: Int, shared: Int, official: Int }
+
+// Each word of a rematch goes to a holder by chance, at these odds.
+const rematch_odds = Shares { visitor: 3, shared: 3, official: 2 }
+
+// A bargain has exactly this many words in each hand. They're few, since a bribe makes the search
+// much longer.
+const bargain_hands = Shares { visitor: 3, shared: 3, official: 5 }
+const bargain_size = bargain_hands.total()
+
+// A bargain has no more rhymes of its prize than this, which leaves room to guard the other gifts.
+const most_prize_rhymes = 8
+
 // These keep the page from stalling while it searches. After its fussy tries, the dealer settles
 // for an obvious deal, and after all of them, for the official's first one.
 const most_words = 16
 const fussy_tries = 30
 const most_tries = 500
 
-// A number and an edition always give the same encounter, so a rematch can be reloaded or shared.
+// A number and an edition always give the same encounter, so it can be reloaded or shared.
 pub fn numbered(
   official: Official,
   kind: Kind,
@@ -46,7 +66,7 @@ fn propose(script: Script, kind: Kind, edition: Edition, edit rng: random.Rng) -
   }
 
   deal = match kind {
-    :plain => shuffled_deal(script, edition, edit rng)
+    :plain => shuffled_rematch(script, edition, edit rng)
     :bargain => shuffled_bargain(script, edition, edit rng)
   }
 
@@ -59,42 +79,44 @@ fn propose(script: Script, kind: Kind, edition: Edition, edit rng: random.Rng) -
 
 // A later edition makes deals more varied, but no larger. With sixteen of the Gatekeeper's words,
 // which have only two sounds, the search is ten times as long as with twelve.
-fn shuffled_deal(script: Script, edition: Edition, edit rng: random.Rng) -> Deal {
+fn shuffled_rematch(script: Script, edition: Edition, edit rng: random.Rng) -> Deal {
   size = min(script.words_in(:first).size, most_words)
   var deal = Deal {}
   for word in rng.sample(script.words_in(edition), size) {
-    match rng.below(8) {
-      0..=2 => deal.visitor.push(word)
-      3..=5 => deal.shared.push(word)
-      else => deal.official.push(word)
-    }
+    rematch_odds.hand_out(word, rng.below(rematch_odds.total()), edit deal)
   }
 
   deal
 }
 
-// A bribe makes the search much longer, so a bargain has only eleven words. Most are the rhymes of
-// one prize, or the official would seldom last four breaths. No more than eight are, which leaves
-// room to guard the other gifts.
+// Most of the words are the rhymes of one prize, or the official would seldom last four breaths.
 fn shuffled_bargain(script: Script, edition: Edition, edit rng: random.Rng) -> Deal {
   var stock = script.words_in(edition)
   rng.shuffle(edit stock)
   prize = rng.choice(script.sounds().filter(sound => sound.gift.is_prize))
   rhymes = stock.filter(word => script.endings([word]).any(ending => ending.sound == prize))
-  var words = rhymes[..min(rhymes.size, 8)] + stock.filter(word => not rhymes.has(word))
-  words.truncate(11)
+  others = stock.filter(word => not rhymes.has(word))
+  var words = rhymes[..min(rhymes.size, most_prize_rhymes)] + others
+  words.truncate(bargain_size)
   rng.shuffle(edit words)
 
   var deal = Deal {}
-  for at, word in words {
-    match at {
-      0..=2 => deal.visitor.push(word)
-      3..=5 => deal.shared.push(word)
-      else => deal.official.push(word)
-    }
-  }
-
+  for place, word in words { bargain_hands.hand_out(word, place, edit deal) }
   deal
+}
+
+fn Shares.total(self) -> Int { @visitor + @shared + @official }
+
+// Gives a word to whoever has this share, counting from 0 through the visitor's, the shared ones
+// and then the official's.
+fn Shares.hand_out(self, word: Str, share: Int, edit deal: Deal) {
+  if share < @visitor {
+    deal.visitor.push(word)
+  } else if share < @visitor + @shared {
+    deal.shared.push(word)
+  } else {
+    deal.official.push(word)
+  }
 }
 
 // Whether it's won by going straight for a prize, and taking the shared words first.
