@@ -12,6 +12,10 @@ pub data Shuffle { number: Int, edition: Edition }
 pub fn Puzzle.is_first_deal(self) -> Bool { @kind == :plain and @shuffle is none }
 
 pub fn Puzzle.encounter(self) -> Encounter {
+  // Whichever way it's dealt, it's this official's, and only a bargain takes a bribe.
+  claim @official.script().fits(result.board)
+  claim result.board.takes_bribe == (@kind == :bargain)
+
   shuffle = @shuffle else return @official.first(@kind)
   dealer.numbered(@official, @kind, shuffle.number, edition: shuffle.edition)
 }
