@@ -8,6 +8,24 @@ with test_tabs
 
 const cornered = ".door:has(.seal) h2"
 
+test "the first game in README.md runs as it's shown there" {
+  tab = open_tab("/")
+  tab.click("Face the Gatekeeper")
+  expect words_in(tab, ".like-key :is(.shared, .theirs) b") == "tea fee quay brie decree"
+  enter(tab, "tea quay knee three")
+  expect tab.texts(css(".verses .verse"))[2..10] == [
+    "I have walked forty miles, and I’m gasping for tea.",
+    "There’s a form, and a form for the form, and a fee.",
+    "I was sick on the boat, and again on the quay.",
+    "I was bribed once before, and I still smell of brie.",
+    "Look, I’m begging you nicely. I’m down on one knee.",
+    "All the hinges are resting, by royal decree.",
+    "You will open this gate when I’ve counted to three!",
+    "Oh, there must be another… no… Blast! Here’s the key.",
+  ]
+  expect words_in(tab, ".announcement > *") == "Cornered! You have won the key to the town."
+}
+
 test "the whole town can be played through, from the gate to the lifting of the curse" {
   set_time_limit(120s)
   tab = open_tab("/")
